@@ -1,0 +1,113 @@
+import ./ladder { Outcome }
+
+const week: Window = 7 * 24h
+
+fn on(day: Int, outcome: Outcome, id: Str = "") -> Event {
+  attempt = Attempt { at: Moment.epoch() + 24h * day, outcome }
+  Event { attempt, status: "", message: Citation { id, mailbox: "in", number: 1 } }
+}
+
+fn history_of(events: [Event]) -> History {
+  var history = History.new()
+  _ = history.record(events, week)
+  history
+}
+
+test "each move cites the messages that it took" {
+  (first, second, third) = (on(0, :soft), on(1, :hard), on(2, :delivered))
+  var history = History.new()
+  change = history.record([third, first, second], week) else panic("no change")
+  expect change.moves == [
+    Move { from: :active, to: :retry, causes: [first] },
+    Move { from: :retry, to: :backoff, causes: [first, second] },
+    Move { from: :backoff, to: :active, causes: [third] },
+  ]
+  expect history.steps == [Step { event: third, state: :active }]
+}
+
+test "a message counts once, wherever it's found" {
+  bounce = on(0, :hard, "a")
+  copied = Event { ..bounce, message: Citation { id: "a", mailbox: "archive", number: 9 } }
+  var history = history_of([bounce, copied])
+  expect history.record([copied], week) is none
+  expect history.steps == [Step { event: bounce, state: :retry }]
+}
+
+test "bounces from before a delivery don't come back" {
+  events = [on(0, :hard), on(1, :hard), on(2, :delivered)]
+  var history = history_of(events)
+  expect history.record(events, week) is none
+  expect history.state() == :active and history.count == 0
+}
+
+test "a delivery prevails over a bounce at the same moment" {
+  expect history_of([on(0, :delivered, "a"), on(0, :hard, "b")]).state() == :active
+}
+
+test "a late report undoes a suspension that it interrupts" {
+  (outcome, after) = each((Outcome.delivered, State.retry), (Outcome.soft, State.backoff))
+  var history = history_of([on(0, :hard), on(1, :hard), on(3, :hard)])
+  change = history.record([on(2, outcome)], week) else panic("no change")
+  expect (change.before, change.after, change.count) == (State.suspended, after, 1)
+  expect change.late == [on(2, outcome)]
+}
+
+test "a new window leaves the earlier steps alone" {
+  var history = history_of([on(0, :hard), on(2, :hard), on(4, :hard)])
+  expect history.record([on(6, :hard)], 24h) is none
+  expect history.state() == :suspended and history.count == 1
+}
+
+// Few days and ids, so that ties, repeats and the window's edge come up often.
+type Day = Int where 0 <= it <= 11
+type Kind = Int where 0 <= it <= 5
+type Mail { day: Day, kind: Kind, has_id: Bool }
+
+fn Mail.outcome(self) -> Outcome {
+  match @kind {
+    4 => :soft
+    5 => :delivered
+    else => :hard
+  }
+}
+
+// The rung and the count, worked out from the rules in NOTES.md with all the mail at hand.
+fn model(mails: [Mail]) -> (Int, Int) {
+  var rung = 0, bounce_days = List<Int>(), hard_days = List<Int>()
+  for day in 0..=11 {
+    for outcome in [Outcome.hard, Outcome.soft, Outcome.delivered] {
+      for has_id in [false, true] {
+        if not mails.any(m => m.day == day and m.outcome() == outcome and m.has_id == has_id) {
+          continue
+        }
+
+        if outcome == :hard { hard_days.push(day) } else { hard_days.clear() }
+        if outcome == :delivered { bounce_days.clear() } else { bounce_days.push(day) }
+        hard_days.retain(earlier => day - earlier <= 7)
+        bounce_days.retain(earlier => day - earlier <= 7)
+        run = if rung < 2 { bounce_days.size } else { hard_days.size }
+        if outcome == :delivered { rung = 0 } else if run > rung and rung < 4 { rung += 1 }
+      }
+    }
+  }
+
+  (rung, hard_days.size)
+}
+
+test "mail in any order and any batches matches a simple model" (batches: List<List<Mail>>) {
+  var history = History.new(), so_far = List<Mail>()
+  for batch in batches {
+    before = history.state()
+    events = batch.map(mail => on(mail.day, mail.outcome(), if mail.has_id { "a" } else { "" }))
+    change = history.record(events, week)
+    so_far.extend(batch)
+    expect (Int(history.state()), history.count) == model(so_far)
+    if history.state() != before {
+      told = change else panic("no change")
+      expect (told.before, told.after) == (before, history.state())
+      expect not told.moves.is_empty() or not told.late.is_empty()
+    }
+
+    expect history.record(events, week) is none
+  }
+}
