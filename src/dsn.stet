@@ -1,0 +1,157 @@
+// Reads a delivery status notification (RFC 3464, or RFC 6533 for international addresses).
+import zone
+import extra/mime
+import ./ladder { Attempt, Outcome }
+
+// Why a message, or one recipient in it, can't be counted.
+pub table Problem | message: Str {
+  not_a_report    | "it isn't a delivery status report"
+  damaged         | "the report is damaged or cut short"
+  no_address      | "a recipient has no usable address"
+  no_outcome      | "a recipient's action or status is missing or makes no sense"
+  no_time         | "a recipient's outcome has no readable date"
+  in_the_future   | "a recipient's outcome is dated in the future"
+}
+
+// `status` is a code such as 5.1.1, or empty if the report has none.
+pub data Finding { address: Text, attempt: Attempt, status: Text }
+
+// `findings` has at most one entry for each address.
+pub data Report { message_id: Text, findings: List<Finding>, problems: List<Problem> }
+
+// Allows for a server whose clock or time zone is wrong. With no limit, one delivery that's dated
+// years ahead would hide every bounce until then.
+const clock_slack = 24h
+
+// `class` is the first digit of the status.
+table outcome_of(action: Str, class: u8?) -> Outcome? {
+  "failed"                               | some('5')         => :hard
+  "failed"                               | some('4')         => :soft
+  "delayed"                              | _                 => :soft
+  "delivered" or "relayed" or "expanded" | some('2') or none => :delivered
+  _                                      | _                 => none
+}
+
+// Only a permanent failure is ever held against an address as a hard bounce.
+claim every action: Str, class: u8? {
+  (outcome_of(action, class) == :hard) == (action == "failed" and class == '5')
+}
+
+// A field's value up to the first space or comment, in lower case.
+fn first_word(fields: mime.Headers, name: Str) -> Text {
+  value = (fields.get(name) else return "").utf8_lossy()
+  (value.cut('(').0.words().first() else "").lower_ascii()
+}
+
+fn status_in(fields: mime.Headers) -> Text {
+  code = first_word(fields, "status")
+  numbers = code.split('.').list()
+  is_code = numbers.size == 3
+    and numbers[0].size == 1
+    and numbers.all(number => number.parse_digits(10) is not none)
+  if is_code { code } else { "" }
+}
+
+// Reads a field such as "rfc822; <Ann@example.com>".
+fn address_in(fields: mime.Headers, name: Str) -> Text? {
+  value = try fields.get(name)
+  (before, after) = (try value.utf8()).cut(';')
+  if after is not none and before.trim().lower_ascii() is not "rfc822" | "utf-8" { return none }
+  mailboxes = mime.parse_mailboxes_strict(after else before) catch _ { return none }
+  [mailbox] = mailboxes else return none
+  (user, some(domain)) = mailbox.address.cut_last('@') else return none
+  if user.is_empty() or domain.is_empty() { return none }
+  if mailbox.address.chars.any(c => c.is_unsafe_to_print() or c == '\t') { return none }
+  mailbox.address.lower_ascii()
+}
+
+fn time_in(fields: mime.Headers, name: Str) -> Moment? {
+  var parsed = try zone.parse_email_date(try fields.get_text(name))
+  parsed.offset = parsed.offset else 0  // RFC 5322 takes an unknown zone for UTC.
+  parsed.moment()
+}
+
+fn read_recipient(fields: mime.Headers, report_time: Moment?, now: Moment) -> Finding {
+  // If recipients have run together, there's no telling whose outcome is whose.
+  if fields.get_all("final-recipient").size > 1 { fail Problem.damaged }
+
+  // The original recipient is the one on the list. The final one may be where it forwards to.
+  address = address_in(fields, "original-recipient")
+    else address_in(fields, "final-recipient")
+    else fail Problem.no_address
+  status = status_in(fields)
+  outcome =
+    outcome_of(first_word(fields, "action"), status.bytes.first()) else fail Problem.no_outcome
+  at = time_in(fields, "last-attempt-date") else report_time else fail Problem.no_time
+  if at > now + clock_slack { fail Problem.in_the_future }
+  Finding { address, attempt: Attempt { at, outcome }, status }
+}
+
+// Splits a status part at its blank lines, into the report's own fields and each recipient's.
+fn field_groups(body: [u8]) -> List<mime.Headers> {
+  lines = body.split('\n').list()
+  lines
+    .split_where(line => line.trim().is_empty())
+    .filter(group => not group.is_empty())
+    .map(group => mime.Headers.parse(concat([group.join("\n"), "\n\n"])))
+}
+
+fn is_about_a_recipient(fields: mime.Headers) -> Bool {
+  ["final-recipient", "original-recipient", "action"].any(name => fields.get(name) is not none)
+}
+
+// Attached messages aren't searched, since a report that's returned or forwarded is old news.
+fn status_part(part: mime.Part) -> read mime.Part? {
+  if part.headers.content_type() is "message/delivery-status" | "message/global-delivery-status" {
+    return part
+  }
+
+  if part.is_multipart {
+    for inner in part.parts {
+      if status_part(inner) is some(found) { return found }
+    }
+  }
+
+  none
+}
+
+fn status_fields(message: mime.Part, flaws: [mime.RecoverableError]) -> List<mime.Headers> {
+  part = status_part(message) else {
+    report_type = message.headers.param_lossy("content-type", "report-type") else ""
+    if report_type.lower_ascii().ends_with("delivery-status") { fail Problem.damaged }
+    fail Problem.not_a_report
+  }
+
+  // A report that's still being written could read differently next time, and so count twice.
+  if flaws.has(:missing_final_boundary) and part.end == message.end { fail Problem.damaged }
+  groups = field_groups(part.decoded_body_strict() catch _ { fail Problem.damaged })
+  if not groups.any(is_about_a_recipient) { fail Problem.damaged }
+  groups
+}
+
+// An alias can put one address in a report several times. The mildest outcome stands for them all.
+fn one_for_each_address(take findings: List<Finding>) -> List<Finding> {
+  findings.sort_by(finding => (finding.address[..], -Int(finding.attempt.outcome)))
+  findings.dedup_by(finding => finding.address[..])
+  findings
+}
+
+pub fn read(bytes: [u8], now: Moment) -> Report {
+  (message, flaws) = mime.parse(bytes, mime.Limits {})
+  id_field = message.headers.get("message-id") else []
+  message_id = mime.parse_message_ids(id_field).first() else id_field.utf8_lossy()
+  groups = status_fields(message, flaws) catch problem {
+    return Report { message_id, findings: [], problems: [problem] }
+  }
+
+  report_time = time_in(message.headers, "date") else time_in(groups[0], "arrival-date")
+  var findings = List<Finding>(), problems = List<Problem>()
+  for fields in groups {
+    if not is_about_a_recipient(fields) { continue }
+    findings.push(read_recipient(fields, report_time, now)) catch problem {
+      problems.push_unique(problem)
+    }
+  }
+
+  Report { message_id, findings: one_for_each_address(findings), problems }
+}

@@ -1,0 +1,153 @@
+import codec
+import time
+
+const now = time.parse("2026-03-10T00:00:00Z") else panic("a bad date")
+
+const postfix_bounce = """
+  Date: Mon,  2 Mar 2026 10:00:05 +0100 (CET)
+  From: MAILER-DAEMON@lists.example (Mail Delivery System)
+  Content-Type: multipart/report; report-type=delivery-status;
+   boundary="B"
+  Message-Id: <r1@lists.example>
+
+  --B
+  Content-Type: text/plain
+
+  Your message could not be delivered.
+
+  --B
+  Content-Type: message/delivery-status
+
+  Reporting-MTA: dns; lists.example
+  Arrival-Date: Mon,  2 Mar 2026 08:00:00 +0000
+
+  Final-Recipient: rfc822; ann@example.com
+  Action: failed
+  Status: 5.1.1
+  Diagnostic-Code: smtp; 550 5.1.1 <ann@example.com>:
+      User unknown
+
+  --B
+  Content-Type: message/rfc822
+
+  Subject: March news
+
+  Hello
+  --B--
+
+  """
+
+// A line for each finding and each problem.
+fn summary(message: Str) -> Text {
+  report = read(message, now)
+  lines = report.findings.map(found => {
+    "{found.address} {found.attempt.outcome.name} {found.status} {time.Timestamp.of(found.attempt.at)}"
+  })
+
+  (lines + report.problems.map(problem => "{problem.name}")).join("\n")
+}
+
+fn edited(was: Str, becomes: Str) -> Text { summary(postfix_bounce.replace(was, becomes)) }
+
+const ann_bounced = "ann@example.com hard 5.1.1 2026-03-02T09:00:05Z"
+
+test "a bounce gives the recipient, the outcome and the time" {
+  expect edited("\n", each("\n", "\r\n")) == ann_bounced
+  expect read(postfix_bounce, now).message_id == "r1@lists.example"
+}
+
+test "the action and the status decide the outcome" {
+  (fields, outcome) = each(
+    ("Action: Failed (bad)\nStatus: 5.0.0(unknown)", "hard 5.0.0"),
+    ("Action: failed\nStatus: 4.4.7", "soft 4.4.7"),
+    ("Action: delayed\nStatus: 4.2.2", "soft 4.2.2"),
+    ("Action: delayed\nStatus: 5.2.2", "soft 5.2.2"),
+    ("Action: delivered\nStatus: 2.0.0", "delivered 2.0.0"),
+    ("Action: relayed\nStatus: 2.0.0", "delivered 2.0.0"),
+    ("Action: expanded", "delivered "),
+  )
+  expect edited("Action: failed\nStatus: 5.1.1", fields)
+    == "ann@example.com {outcome} 2026-03-02T09:00:05Z"
+}
+
+test "an outcome is never guessed" {
+  expect edited("Status: 5.1.1", each("Status: 2.0.0", "Status: 550", "X: y")) == "no_outcome"
+  expect edited("Action: failed", each("Action: delivered", "Action: lost", "X: y")) == "no_outcome"
+}
+
+test "an address has one spelling, and is the one that the list used" {
+  spelling = each(
+    "RFC822;<Ann@Example.COM>",
+    "ann@example.com (Ann)",
+    "rfc822; home@else.example\nOriginal-Recipient: rfc822;ann@example.com",
+    "rfc822; ann@example.com\nOriginal-Recipient: rfc822;ann",
+  )
+  expect edited("rfc822; ann@example.com", spelling) == ann_bounced
+}
+
+test "what isn't one printable address is refused" {
+  spelling = each("x400; a@b", "rfc822;", "rfc822; @b", "rfc822; a@b, c@d", "rfc822; a\u{1b}@b")
+  expect edited("rfc822; ann@example.com", spelling) == "no_address"
+}
+
+test "the time is the last attempt's, or else the report's, or else the arrival's" {
+  expect edited("Action:", "Last-Attempt-Date: 1 Mar 2026 07:00 IST\nAction:")
+    == "ann@example.com hard 5.1.1 2026-03-01T07:00:00Z"
+  expect edited("10:00:05", "never") == "ann@example.com hard 5.1.1 2026-03-02T08:00:00Z"
+  expect edited("Mar 2026", "never") == "no_time"
+  expect edited("2026", "2099") == "in_the_future"
+}
+
+test "a bad recipient doesn't spoil the others, and each address counts once" {
+  others = """
+    Final-Recipient: rfc822; bob@example.com
+    Action: failed
+    Status: 5.1.1
+
+    Action: failed
+
+    Final-Recipient: rfc822; bob@example.com
+    Action: delivered
+    Status: 2.0.0
+
+    Final-Recipient:
+    """
+  expect edited("Final-Recipient:", others)
+    == "{ann_bounced}\nbob@example.com delivered 2.0.0 2026-03-02T09:00:05Z\nno_address"
+}
+
+test "missing blank lines are tolerated until they make recipients run together" {
+  expect edited("\n\nFinal-Recipient", "\nFinal-Recipient") == ann_bounced
+  expect edited("Action:", "Final-Recipient: rfc822; bob@example.com\nAction:") == "damaged"
+}
+
+test "an encoded international report is read" {
+  fields = "Final-Recipient: utf-8; zoë@example.com\nAction: failed\nStatus: 5.1.1\n"
+  header = "Date: 2 Mar 2026 09:00 GMT\nContent-Type: message/global-delivery-status\n"
+  expect summary("{header}Content-Transfer-Encoding: base64\n\n{codec.base64(fields)}\n")
+    == "zoë@example.com hard 5.1.1 2026-03-02T09:00:00Z"
+}
+
+test "other mail isn't a report, even if one is attached" {
+  expect summary("Subject: Out of office\n\nAction: failed\n") == "not_a_report"
+  forwarded = "Content-Type: multipart/mixed; boundary=F\n\n--F\nContent-Type: message/rfc822\n\n"
+  expect summary("{forwarded}{postfix_bounce}--F--\n") == "not_a_report"
+}
+
+test "a report that's cut short says nothing, or all that the whole one does" {
+  whole = read(postfix_bounce, now).findings
+  for size in 0..postfix_bounce.size {
+    report = read(postfix_bounce.bytes[..size], now)
+    expect report.findings == if report.problems.is_empty() { whole } else { [] }
+  }
+
+  expect summary(postfix_bounce.cut_text("Diagnostic").0) == "damaged"
+  expect summary(postfix_bounce.cut_text("Hello").0) == ann_bounced
+}
+
+test "a changed byte never stops the reading" (position: u16, byte: u8) {
+  var bytes = copy postfix_bounce.bytes
+  bytes[Int(position) % bytes.size] = byte
+  report = read(bytes, now)
+  expect report.findings.size + report.problems.size > 0
+}
