@@ -1,0 +1,55 @@
+// Words the report of who changed and why.
+import printf
+import time
+import ./batch { Batch }
+import ./history { Change, Citation, Event, Move }
+import ./ladder { Outcome }
+
+table describe(outcome: Outcome) -> Str {
+  :hard      => "hard bounce"
+  :soft      => "soft bounce"
+  :delivered => "delivery"
+}
+
+// A sender chooses the id, so it could hold an escape sequence.
+fn cite(message: Citation) -> Text {
+  id = if message.id.is_empty() { "" } else { " <{message.id}>" }
+  printf.replace_control_chars("{message.mailbox} #{message.number}{id}")
+}
+
+fn event_line(event: Event) -> Text {
+  status = if event.status.is_empty() { "" } else { " {event.status}" }
+  at = time.Timestamp.of(event.attempt.at)
+  "    {at} {describe(event.attempt.outcome)}{status}, {cite(event.message)}\n"
+}
+
+fn reason(move: Move) -> Text {
+  if move.causes is [only] { return "a {describe(only.attempt.outcome)}" }
+  kind = if move.to.hard_only { "hard bounces" } else { "bounces" }
+  "{move.causes.size} {kind} in a row within the window"
+}
+
+fn paragraph(address: Str, change: Change) -> Text {
+  var text = "{address}: {change.before.name} -> {change.after.name}, count {change.count}\n"
+  if not change.late.is_empty() {
+    text.add("  judged again in time order, as older reports have come in\n")
+    for event in change.late { text.add(event_line(event)) }
+  }
+
+  for move in change.moves {
+    text.add("  {move.from.name} -> {move.to.name}: {reason(move)}\n")
+    for event in move.causes { text.add(event_line(event)) }
+  }
+
+  text
+}
+
+pub fn write<E>(changes: [(Text, Change)], mail: Batch, add: fn([u8]) fails E) {
+  for (address, change) in changes { add("{paragraph(address, change)}\n") }
+  for skipped in mail.skipped {
+    add("skipped {cite(skipped.message)}: {skipped.problem.message}\n")
+  }
+
+  messages = mail.message_count.with_noun("message", "messages")
+  add("{messages} read, {changes.size.with_noun("recipient", "recipients")} moved\n")
+}
