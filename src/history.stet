@@ -1,5 +1,6 @@
 // One recipient's way along the ladder. Reports may come in any order and any number of times, so
 // the history keeps each one since the last delivery, with the state that it led to.
+import json { Json }
 import ./ladder { Attempt, State, Window }
 
 // Where to find a message. `id` is its Message-ID, or empty, and `number` counts from 1.
@@ -17,6 +18,8 @@ fn Event.key(self) -> (Moment, Int, Str) { (@attempt.at, Int(@attempt.outcome), 
 fn state_after(steps: [Step]) -> State { steps.last()?.state else :active }
 
 pub type History { pub readonly steps: List<Step> = [], pub readonly count: Size = 0 }
+
+pub History is Json
 
 pub fn History.new() -> History { History {} }
 

@@ -1,15 +1,24 @@
 // The command line, the files and the exit codes.
 import cli
+import file_changes
 import io
 import system
 import ./batch { Batch }
+import ./history { Change }
 import ./ladder { Window }
 import ./report
 import ./roster { Roster }
 
+// No change is saved until it has been reported, and there's no other way to write a file.
+claim before save_states(_, _, _) { print_report returned _ }
+claim never uses files except [files.read, save_states]
+
 // Moves a mailing list's recipients along the bounce ladder.
 type Command =
-  | update(mailboxes: Mailboxes, Settings)  // read mbox files, and report who moved and why
+  // read mbox files, report who moved and why, and save the new states
+  | update(states: cli.File, mailboxes: Mailboxes, Settings)
+  // print each recipient's address, state and count
+  | list(states: cli.File)
 
 type Mailboxes = List<cli.File> where it.size > 0
 
@@ -36,20 +45,59 @@ fn read_mailboxes(mailboxes: [cli.File]) -> Batch {
   mail
 }
 
-fn update(mailboxes: [cli.File], window: Window) -> u8 {
-  mail = read_mailboxes(mailboxes)
-  var recipients = Roster.new()
-  changes = recipients.record(mail.events, window)
+fn decode_states(file: cli.File, saved: [u8]) -> Roster {
+  Roster.decode(saved) catch e {
+    fail Failure.read_failed("{file.text()} is damaged, or isn't a file of states: {e}")
+  }
+}
+
+fn print_report(changes: [(Text, Change)], mail: Batch) {
   io.with_stdout(add => report.write(changes, mail, add)) catch e {
-    fail Failure.write_failed("the report is incomplete: {e.unquoted()}")
+    fail Failure.write_failed("the report is incomplete, so nothing was saved: {e.unquoted()}")
+  }
+}
+
+fn save_states(file: cli.File, as_read: file_changes.Snapshot, recipients: Roster) {
+  as_read.replace_if_unchanged(file.path(), recipients.encode()) catch e {
+    reason = if e.reason == :changed { "another run changed them" } else { "{e.unquoted()}" }
+    fail Failure.write_failed("the states couldn't be saved, so run this again: {reason}")
+  }
+}
+
+fn update(states: cli.File, mailboxes: [cli.File], window: Window) -> u8 {
+  mail = read_mailboxes(mailboxes)
+  as_read = file_changes.snapshot(states.path()) catch e {
+    fail Failure.read_failed("{e.unquoted()}")
   }
 
+  var recipients = if as_read.bytes is some(saved) {
+    decode_states(states, saved)
+  } else {
+    Roster.new()
+  }
+
+  changes = recipients.record(mail.events, window)
+
+  // The report goes first. Once a change is saved, no later run would mention it.
+  print_report(changes, mail)
+  save_states(states, as_read, recipients)
   if mail.has_unusable_report() { report_error(1, "some reports were skipped") } else { 0 }
+}
+
+fn list(states: cli.File) -> u8 {
+  saved = io.read(states.path()) catch e { fail Failure.read_failed("{e.unquoted()}") }
+  listing = decode_states(states, saved).listing()
+  io.with_stdout(add => add(listing)) catch e {
+    fail Failure.write_failed("the list is incomplete: {e.unquoted()}")
+  }
+
+  0
 }
 
 fn run(command: Command) -> u8 {
   match command {
-    :update(mailboxes, settings) => update(mailboxes, settings.window)
+    :update(states, mailboxes, settings) => update(states, mailboxes, settings.window)
+    :list(states) => list(states)
   }
 }
 

@@ -1,5 +1,8 @@
 // These tests run the real main on a simulated machine.
-import server/scenarios { CommandResult, run_command, write_file }
+import server/scenarios {
+  CommandResult, check_all_or_nothing, check_concurrent, read_file, run_command, start_command,
+  write_file,
+}
 
 // One mbox entry, dated on a day of March 2001.
 fn mail(id: Str, day: Int, address: Str, status: Str) -> Text {
@@ -60,7 +63,7 @@ const first_report = """
 test "the report says who moved and why, in whichever order the mailboxes come" with scenarios {
   mailboxes = each("bounces successes", "successes bounces")
   with_tool(() => {
-    expect run_command("update {mailboxes}") == CommandResult { stdout: first_report }
+    expect run_command("update states {mailboxes}") == CommandResult { stdout: first_report }
   })
 }
 
@@ -68,7 +71,7 @@ test "the window can be set" with scenarios {
   (window, state) =
     each(("14d", "suspended, count 3"), ("335h", "backoff, count 2"), ("6d", "retry, count 1"))
   with_tool(() => {
-    report_text = run_command("update bounces --window {window}").stdout
+    report_text = run_command("update states bounces --window {window}").stdout
     expect report_text.starts_with("ann@x: active -> {state}\n")
   })
 }
@@ -76,13 +79,13 @@ test "the window can be set" with scenarios {
 test "other mail is listed, and only an unusable report changes the exit code" with scenarios {
   with_tool(() => {
     write_file("reply", "From a@x Thu Mar  1 00:00:00 2001\nMessage-ID: <\u{1b}[2J>\n\nAway\n")
-    expect run_command("update reply") == CommandResult {
+    expect run_command("update states reply") == CommandResult {
       stdout: "skipped reply #1 <\u{fffd}[2J>: it isn't a delivery status report\n"
         + "1 message read, 0 recipients moved\n",
     }
 
     write_file("odd", mail("o1", 1, "nobody", "5.1.1"))
-    expect run_command("update odd") == CommandResult {
+    expect run_command("update states odd") == CommandResult {
       exit_code: 1,
       stdout: "skipped odd #1 <o1@mx>: a recipient has no usable address\n"
         + "1 message read, 0 recipients moved\n",
@@ -95,10 +98,10 @@ test "an empty mailbox is fine, but a missing one or another kind of file isn't"
   with_tool(() => {
     write_file("empty", "")
     write_file("text", "hello\n")
-    expect run_command("update empty").stdout == "0 messages read, 0 recipients moved\n"
-    expect run_command("update bounces gone")
+    expect run_command("update states empty").stdout == "0 messages read, 0 recipients moved\n"
+    expect run_command("update states bounces gone")
       == CommandResult { exit_code: 2, stderr: "bounce-ladder: gone: no such file or folder\n" }
-    expect run_command("update bounces text") == CommandResult {
+    expect run_command("update states bounces text") == CommandResult {
       exit_code: 2,
       stderr: "bounce-ladder: text: the file isn't an mbox, because it doesn't begin with a From "
         + "line that ends in LF or CR LF\n",
@@ -107,6 +110,97 @@ test "an empty mailbox is fine, but a missing one or another kind of file isn't"
 }
 
 test "a wrong command line is refused" with scenarios {
-  arguments = each("", "update", "update bounces --window 0d", "update bounces --window soon")
+  arguments = each(
+    "",
+    "update states",
+    "update states bounces --window 0d",
+    "update states bounces --window soon",
+  )
   with_tool(() => { expect run_command(arguments).exit_code == 2 })
+}
+
+test "the states are saved, and feeding the same mail again changes nothing" with scenarios {
+  with_tool(() => {
+    _ = run_command("update states bounces successes")
+    saved = read_file("states")
+    expect run_command("list states")
+      == CommandResult { stdout: "ann@x\tsuspended\t3\nbob@x\tactive\t0\ncy@x\tactive\t0\n" }
+    expect run_command("update states successes bounces bounces").stdout
+      == "10 messages read, 0 recipients moved\n"
+    expect read_file("states") == saved
+  })
+}
+
+test "a later run carries on, and cites messages from earlier runs" with scenarios {
+  with_tool(() => {
+    _ = run_command("update states bounces")
+    write_file("new", mail("a4", 22, "ann@x", "5.1.2"))
+    expect run_command("update states new").stdout == """
+      ann@x: suspended -> quarantined, count 4
+        suspended -> quarantined: 4 hard bounces in a row within the window
+          2001-03-01T09:00:00Z hard bounce 5.1.1, bounces #2 <a1@mx>
+          2001-03-08T09:00:00Z hard bounce 5.1.1, bounces #3 <a2@mx>
+          2001-03-15T09:00:00Z hard bounce 5.1.1, bounces #4 <a3@mx>
+          2001-03-22T09:00:00Z hard bounce 5.1.2, new #1 <a4@mx>
+
+      1 message read, 1 recipient moved
+
+      """
+  })
+}
+
+test "a report that comes late is cited for what it undoes" with scenarios {
+  with_tool(() => {
+    _ = run_command("update states bounces")
+    write_file("late", mail("a0", 10, "ann@x", "4.4.7"))
+    expect run_command("update states late").stdout == """
+      ann@x: suspended -> backoff, count 1
+        judged again in time order, as older reports have come in
+          2001-03-10T09:00:00Z soft bounce 4.4.7, late #1 <a0@mx>
+
+      1 message read, 1 recipient moved
+
+      """
+  })
+}
+
+test "a file that doesn't hold states is never overwritten" with scenarios {
+  contents = each("", `{}`, `{"recipients":{`, mail("a1", 1, "ann@x", "5.1.1"))
+  with_tool(() => {
+    write_file("states", contents)
+    refusal = run_command("update states bounces")
+    expect (refusal.exit_code, refusal.stdout) == (2, "")
+    expect refusal.stderr.starts_with("bounce-ladder: states is damaged")
+    expect read_file("states") == contents
+  })
+}
+
+test "listing states that were never saved is an error" with scenarios {
+  with_tool(() => {
+    expect run_command("list states")
+      == CommandResult { exit_code: 2, stderr: "bounce-ladder: states: no such file or folder\n" }
+  })
+}
+
+test "nothing is saved if nobody reads the report" with scenarios {
+  with_tool(() => {
+    process = start_command("update states bounces")
+    process.close_output()
+    expect process.wait_for_exit(1m) == 141
+    expect read_file("states") is none
+  })
+}
+
+test "whatever fails, the states are the old ones or the new ones" with scenarios {
+  with_tool(() => {
+    _ = run_command("update states bounces")
+    check_all_or_nothing("update states successes", reads: ["list states"])
+  })
+}
+
+test "two runs at once act as if one ran after the other" with scenarios {
+  second = each("update states successes", "update states bounces", "list states")
+  with_tool(() => {
+    check_concurrent("update states bounces", second, reads: ["list states"], busy: ["another run"])
+  })
 }

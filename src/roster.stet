@@ -1,10 +1,18 @@
 // Every recipient that a report has ever named.
+import json { Json }
 import ./history { Change, Event, History }
 import ./ladder { Window }
 
-pub type Roster { recipients: Map<Text, History> = Map() }
+// `recipients` has no default, so that some other JSON file isn't taken for an empty roster.
+pub type Roster { recipients: Map<Text, History> }
 
-pub fn Roster.new() -> Roster { Roster {} }
+Roster is Json { is_saved = true }
+
+pub fn Roster.new() -> Roster { Roster { recipients: Map() } }
+
+pub fn Roster.decode(saved: [u8]) -> Roster { json.decode_saved<Roster>(saved) }
+
+pub fn Roster.encode(self) -> Text { "{json.encode(self)}\n" }
 
 // Returns who changed, in order of address.
 pub fn Roster.record(
@@ -20,4 +28,14 @@ pub fn Roster.record(
 
   changes.sort_by(((address, _)) => address[..])
   changes
+}
+
+// A line for each recipient, in order of address: the address, the state and the count.
+pub fn Roster.listing(self) -> Text {
+  var lines = @recipients.map((address, recipient) => {
+    "{address}\t{recipient.state().name}\t{recipient.count}\n"
+  })
+
+  lines.sort()
+  lines.join("")
 }

@@ -28,10 +28,10 @@ Action: failed
 Status: 5.1.1
 END
 
-expect_exit 0 "$PROGRAM" update bounces
+expect_exit 0 "$PROGRAM" update states bounces
 expect_text out 'ann@example.com: active -> retry, count 1'
 
-expect_exit 2 "$PROGRAM" update missing
+expect_exit 2 "$PROGRAM" update states missing
 expect_text err 'no such file or folder'
 
 expect_exit 0 "$PROGRAM" --help
