@@ -1,7 +1,7 @@
 // One recipient's way along the ladder. Reports may come in any order and any number of times, so
 // the history keeps each one since the last delivery, with the state that it led to.
 import json { Json }
-import ./ladder { Attempt, State, Window }
+import ./ladder { Attempt, Outcome, State, Window }
 
 // Where to find a message. `id` is its Message-ID, or empty, and `number` counts from 1.
 pub data Citation { id: Text, mailbox: Text, number: Int }
@@ -15,15 +15,36 @@ pub data Step { event: Event, state: State }
 // it was found is no part of this. At a tie, the milder outcome comes last and so prevails.
 fn Event.key(self) -> (Moment, Int, Str) { (@attempt.at, Int(@attempt.outcome), @message.id[..]) }
 
-fn state_after(steps: [Step]) -> State { steps.last()?.state else :active }
+fn state_before(steps: [Step], index: Size) -> State {
+  if index == 0 { :active } else { steps[index - 1].state }
+}
 
+// What holds of a step, whatever the window was when it was taken.
+fn is_legal(from: State, outcome: Outcome, to: State) -> Bool {
+  match outcome {
+    :delivered => to == :active
+    :soft => to == from or (Int(to) == Int(from) + 1 and to is :retry | :backoff)
+    :hard => to == from or Int(to) == Int(from) + 1
+  }
+}
+
+fn is_legal_path(steps: [Step]) -> Bool {
+  every i in 0..steps.size {
+    is_legal(state_before(steps, i), steps[i].event.attempt.outcome, steps[i].state)
+  }
+}
+
+// `count` is the number of consecutive hard bounces, within the window of the latest.
 pub type History { pub readonly steps: List<Step> = [], pub readonly count: Size = 0 }
+  claim is_legal_path(@steps)
+  claim every i in 1..@steps.size { @steps[i - 1].event.key() < @steps[i].event.key() }
+  claim if @steps.last() is some(last) { (@count == 0) == (last.event.attempt.outcome != :hard) }
 
 pub History is Json
 
 pub fn History.new() -> History { History {} }
 
-pub fn History.state(self) -> State { state_after(@steps) }
+pub fn History.state(self) -> State { state_before(@steps, @steps.size) }
 
 // A step that changed the state, and the events that it took to do so.
 pub data Move { from: State, to: State, causes: List<Event> }
@@ -32,11 +53,42 @@ pub data Move { from: State, to: State, causes: List<Event> }
 // after them were taken again, so `moves` may then start from an earlier state than `before`.
 pub data Change { before: State, after: State, count: Size, late: List<Event>, moves: List<Move> }
 
+// Whether the `n` steps up to and including `last` are hard bounces that fit in the window.
+spec fn is_hard_run(steps: [Step], last: Int, n: Int, window: Duration) -> Bool {
+  1 <= n <= last + 1 <= steps.size and every i in last + 1 - n..=last {
+    steps[i].event.attempt.outcome == :hard
+      and 0
+        <= steps[last].event.attempt.at.micros() - steps[i].event.attempt.at.micros()
+        <= window.micros()
+  }
+}
+
+// A step suspends or quarantines exactly when it ends a long enough run of hard bounces.
+spec fn escalates_rightly(steps: [Step], i: Int, window: Duration) -> Bool {
+  if not 0 < i < steps.size { return true }
+  match steps[i - 1].state {
+    :backoff => (steps[i].state == :suspended) == is_hard_run(steps, i, 3, window)
+    :suspended => (steps[i].state == :quarantined) == is_hard_run(steps, i, 4, window)
+    else => true
+  }
+}
+
 // Adds a step for each of the events from `steps.size` on.
 fn advance(edit steps: List<Step>, events: [Event], window: Window) {
+  proved require steps.size <= events.size, is_legal_path(steps)
+  proved require every i in 0..steps.size { steps[i].event == events[i] }
+  proved require every i in 0..events.size {
+    every j in i..events.size { events[i].attempt.at <= events[j].attempt.at }
+  }
+
+  claim steps.size == events.size, is_legal_path(steps)
+  claim every i in 0..steps.size { steps[i].event == events[i] }
+  claim every i in 0..(old steps).size { steps[i] == (old steps)[i] }
+  claim every i in (old steps).size..steps.size { escalates_rightly(steps, i, window) }
+
   attempts = events.map(event => event.attempt)
   for index in steps.size..events.size {
-    state = ladder.next_state(state_after(steps), attempts[..index + 1], window)
+    state = ladder.next_state(state_before(steps, index), attempts[..index + 1], window)
     steps.push(Step { event: events[index], state })
   }
 }
@@ -44,7 +96,7 @@ fn advance(edit steps: List<Step>, events: [Event], window: Window) {
 fn moves_from(steps: [Step], start: Size) -> List<Move> {
   var moves = List<Move>()
   for index in start..steps.size {
-    from = state_after(steps[..index])
+    from = state_before(steps, index)
     to = steps[index].state
     if from == to { continue }
     causes = steps[..index + 1].last_items(max(to.bounces, 1)).map(step => step.event)
@@ -54,29 +106,63 @@ fn moves_from(steps: [Step], start: Size) -> List<Move> {
   moves
 }
 
+spec fn is_in_order(events: [Event]) -> Bool {
+  every i in 0..events.size {
+    every j in i + 1..events.size { events[i].key() < events[j].key() }
+  }
+}
+
+// Of events that are the same, this keeps the first.
+fn in_order_once_each(events: [Event]) -> List<Event> {
+  claim is_in_order(result)
+  claim every event in result { events.has(event) }
+  claim result.is_empty() == events.is_empty()
+
+  var ordered = events.sorted_by(event => event.key())
+  ordered.dedup_by(event => event.key())
+  ordered
+}
+
 // Returns the events that could still matter and aren't recorded yet, in order, once each.
 fn History.unseen(self, events: [Event]) -> List<Event> {
-  var unseen = events.filter(event => {
+  claim is_in_order(result)
+
+  in_order_once_each(events.filter(event => {
     index = @steps.partition_point(step => step.event.key() < event.key())
     next = @steps.get(index) else return true
     is_superseded = index == 0 and next.event.attempt.outcome == :delivered
     not is_superseded and next.event.key() != event.key()
-  })
+  }))
+}
 
-  unseen.sort_by(event => event.key())
-  unseen.dedup_by(event => event.key())
-  unseen
+// Merges new events with the recorded ones. Also returns how many steps come before them all.
+fn merge(steps: [Step], unseen: [Event]) -> (List<Event>, Size) {
+  proved require not unseen.is_empty(), is_in_order(unseen)
+  proved require every i in 0..steps.size {
+    every j in i + 1..steps.size { steps[i].event.key() < steps[j].event.key() }
+  }
+
+  claim is_in_order(result.0), result.1 <= steps.size, result.1 < result.0.size
+  claim every i in 0..result.1 { result.0[i] == steps[i].event }
+
+  recorded = steps.map(step => step.event)
+  kept = recorded.find_where(event => event.key() >= unseen[0].key()) else recorded.size
+  (recorded[..kept] + in_order_once_each(recorded[kept..] + unseen), kept)
 }
 
 // Records events that are in any order. Returns none if they moved nobody.
 pub fn History.record(edit self, events: [Event], window: Window) -> Change? {
+  // Each step that this call takes keeps to the window.
+  claim every i in 0..@steps.size {
+    (old @steps).has(@steps[i]) or escalates_rightly(@steps, i, window)
+  }
+
   unseen = @unseen(events)
-  earliest = try unseen.first()
+  if unseen.is_empty() { return none }
   before = @state()
   late = unseen.filter(event => @steps.last() is some(last) and event.key() < last.event.key())
 
-  kept = @steps.partition_point(step => step.event.key() < earliest.key())
-  timeline = (@steps.map(step => step.event) + unseen).sorted_by(event => event.key())
+  (timeline, kept) = merge(@steps, unseen)
   @steps.truncate(kept)
   advance(edit @steps, timeline, window)
   moves = moves_from(@steps, kept)

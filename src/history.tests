@@ -1,5 +1,3 @@
-import ./ladder { Outcome }
-
 const week: Window = 7 * 24h
 
 fn on(day: Int, outcome: Outcome, id: Str = "") -> Event {

@@ -204,3 +204,14 @@ test "two runs at once act as if one ran after the other" with scenarios {
     check_concurrent("update states bounces", second, reads: ["list states"], busy: ["another run"])
   })
 }
+
+test "saved states that break the ladder's rules are refused" with scenarios {
+  with_tool(() => {
+    _ = run_command("update states bounces")
+    write_file(
+      "states",
+      (read_file("states") else panic("not saved")).replace("retry", "quarantined"),
+    )
+    expect run_command("list states").exit_code == 2
+  })
+}
