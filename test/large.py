@@ -1,0 +1,73 @@
+#!/usr/bin/env python3
+"""Runs a large list through the built program: five weekly mailings to each recipient, newest
+first, and one address that bounces every minute. An argument sets the number of recipients."""
+import email.utils
+import os
+import subprocess
+import sys
+
+RECIPIENTS = int(sys.argv[1]) if len(sys.argv) > 1 else 20_000
+START = 1_000_000_000
+WEEK = 7 * 24 * 3600
+FIELDS = {"h": ("failed", "5.1.1"), "s": ("failed", "4.4.7"), "d": ("delivered", "2.0.0")}
+
+# Five weeks' outcomes (hard, soft or delivered), and the state and count that they lead to.
+PATTERNS = [
+    ("ddddd", "active\t0"),
+    ("hhhhd", "active\t0"),
+    ("hhdhh", "backoff\t2"),
+    ("hhshh", "backoff\t2"),
+    ("sssss", "backoff\t0"),
+    ("ddddh", "retry\t1"),
+    ("sshhh", "suspended\t3"),
+    ("hhhhh", "quarantined\t5"),
+]
+
+
+def message(address, at, outcome):
+    action, status = FIELDS[outcome]
+    return f"""From MAILER-DAEMON Sun Sep  9 01:46:40 2001
+Date: {email.utils.formatdate(at)}
+Message-ID: <{at}.{address}>
+Content-Type: multipart/report; report-type=delivery-status; boundary=B
+
+--B
+Content-Type: message/delivery-status
+
+Reporting-MTA: dns; lists.example
+
+Final-Recipient: rfc822; {address}
+Action: {action}
+Status: {status}
+
+--B--
+
+"""
+
+
+def run(*arguments):
+    command = [os.environ["PROGRAM"], *arguments]
+    return subprocess.run(command, check=True, stdout=subprocess.PIPE, text=True).stdout
+
+
+expected = [f"flood@example.com\tquarantined\t{min(RECIPIENTS, 30 * 24 * 60 + 1)}"]
+with open("bounces", "w") as bounces, open("successes", "w") as successes:
+    for number in range(RECIPIENTS):
+        address = f"user{number}@example.com"
+        outcomes, standing = PATTERNS[number % len(PATTERNS)]
+        expected.append(f"{address}\t{standing}")
+        bounces.write(message("flood@example.com", START - 60 * number, "h"))
+        for week, outcome in reversed(list(enumerate(outcomes))):
+            mailbox = successes if outcome == "d" else bounces
+            mailbox.write(message(address, START + week * WEEK, outcome))
+
+run("update", "--window", "30d", "together", "bounces", "successes")
+assert run("list", "together").splitlines() == sorted(expected)
+
+# The successes come a run late, and have to undo what the bounces alone did.
+run("update", "apart", "bounces")
+run("update", "apart", "successes")
+assert run("list", "apart").splitlines() == sorted(expected)
+
+again = run("update", "apart", "successes", "bounces")
+assert again == f"{6 * RECIPIENTS:,} messages read, 0 recipients moved\n", again
