@@ -71,7 +71,7 @@ fn time_in(fields: mime.Headers, name: Str) -> Moment? {
   parsed.moment()
 }
 
-fn read_recipient(fields: mime.Headers, report_time: Moment?, now: Moment) -> Finding {
+fn read_recipient(fields: mime.Headers, report_time: Moment?) -> Finding {
   // If recipients have run together, there's no telling whose outcome is whose.
   if fields.get_all("final-recipient").size > 1 { fail Problem.damaged }
 
@@ -83,7 +83,6 @@ fn read_recipient(fields: mime.Headers, report_time: Moment?, now: Moment) -> Fi
   outcome =
     outcome_of(first_word(fields, "action"), status.bytes.first()) else fail Problem.no_outcome
   at = time_in(fields, "last-attempt-date") else report_time else fail Problem.no_time
-  if at > now + clock_slack { fail Problem.in_the_future }
   Finding { address, attempt: Attempt { at, outcome }, status }
 }
 
@@ -148,10 +147,14 @@ pub fn read(bytes: [u8], now: Moment) -> Report {
   var findings = List<Finding>(), problems = List<Problem>()
   for fields in groups {
     if not is_about_a_recipient(fields) { continue }
-    findings.push(read_recipient(fields, report_time, now)) catch problem {
+    findings.push(read_recipient(fields, report_time)) catch problem {
       problems.push_unique(problem)
     }
   }
 
-  Report { message_id, findings: one_for_each_address(findings), problems }
+  // This comes last, so that which finding stands for an address doesn't depend on when it's read.
+  findings = one_for_each_address(findings)
+  due = findings.filter(finding => finding.attempt.at <= now + clock_slack)
+  if due.size < findings.size { problems.push(:in_the_future) }
+  Report { message_id, findings: due, problems }
 }

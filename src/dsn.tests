@@ -116,6 +116,11 @@ test "a bad recipient doesn't spoil the others, and each address counts once" {
     == "{ann_bounced}\nbob@example.com delivered 2.0.0 2026-03-02T09:00:05Z\nno_address"
 }
 
+test "an address isn't counted now if the same message would count for it again later" {
+  later = "Final-Recipient: rfc822; ann@example.com\nAction: delayed\nLast-Attempt-Date: 1 Apr 2026"
+  expect edited("Final-Recipient:", "{later}\n\nFinal-Recipient:") == "in_the_future"
+}
+
 test "missing blank lines are tolerated until they make recipients run together" {
   expect edited("\n\nFinal-Recipient", "\nFinal-Recipient") == ann_bounced
   expect edited("Action:", "Final-Recipient: rfc822; bob@example.com\nAction:") == "damaged"
