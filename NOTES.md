@@ -17,8 +17,31 @@
    window, and an address that keeps bouncing like that does get there.
 2. A soft bounce never takes anyone past backoff.
 3. A successful delivery returns a recipient to active, with a count of zero.
-4. One message never moves anyone more than one state up.
+4. A single step never moves anyone more than one state up.
 5. No message counts twice, and the order in which I feed the mailboxes doesn't change where anyone
    ends up.
 6. Every change is reported, with the messages that caused it.
 7. A failed or interrupted run never damages or loses the saved states.
+
+## Other rules
+- A step is one message's outcome for one recipient. Steps are taken in time order. At the same
+  time, hard comes before soft and soft before a delivery, so the mildest has the last word.
+- A report that's older than ones already recorded takes its place among them, and the later steps
+  are taken again, with this run's window. That can undo a suspension, or complete a run and so show
+  two steps up. One that's older than the latest delivery changes nothing.
+- Otherwise a new window applies only to new steps. The window isn't saved, and includes both ends.
+- Time alone moves nobody down. A delivery releases even a quarantined recipient.
+- The actions "delivered", "relayed" and "expanded" are all deliveries. Read receipts, bounces in
+  free text and reports that are attached to another message are skipped.
+- The recipient is the Original-Recipient if that's usable, and otherwise the Final-Recipient. ASCII
+  letters are put in lower case. A message that names an address twice counts once, as its mildest
+  outcome.
+- The time is the Last-Attempt-Date, or else the report's Date, or else the Arrival-Date. An unknown
+  zone is UTC. An outcome with no time, or one that's over 24 hours ahead of the clock, is skipped.
+- Two reports on a recipient are the same if they have the same time, outcome and Message-ID (or
+  none), whichever mailbox they're in.
+- A message is cited by its mailbox, its position there when it was first read, and its Message-ID.
+- A recipient who moves and comes back within one run is reported too. Skipped messages are listed
+  every time that they're read.
+- The report is printed before the states are saved, so after a failure it may be printed again.
+- A new file of states can be read only by its owner.
