@@ -60,12 +60,12 @@ Proved, of every step in a recipient's history:
 - It goes at most one state up, and a bounce never goes down.
 - A soft bounce never takes anyone past backoff.
 - A delivery leads to active, and the count is zero while it's the latest step.
-- It leads from backoff to suspended exactly when it ends 3 hard bounces in a row within the window,
-  and from there to quarantined exactly when it ends 4.
+- It leads from backoff to suspended exactly when it ends 3 hard bounces in a row within the window
+  of the run that took it, and from there to quarantined exactly when it ends 4.
 - Steps are in time order, and no two have the same time, outcome and Message-ID.
 
 It's also proved that only the action "failed" with a status of class 5 is taken for a hard bounce,
-and that the states are only saved after the report has been written.
+and that the states are only saved after the report has been printed without an error.
 
 Checked each time the states are read: the rules above for steps, apart from the one on runs of hard
 bounces. A file that breaks them is refused.

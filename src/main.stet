@@ -52,6 +52,8 @@ fn decode_states(file: cli.File, saved: [u8]) -> Roster {
 }
 
 fn print_report(changes: [(Text, Change)], mail: Batch) {
+  claim if succeeds { io.with_stdout returned _ }
+
   io.with_stdout(add => report.write(changes, mail, add)) catch e {
     fail Failure.write_failed("the report is incomplete, so nothing was saved: {e.unquoted()}")
   }
