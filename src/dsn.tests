@@ -156,3 +156,35 @@ test "a changed byte never stops the reading" (position: u16, byte: u8) {
   report = read(bytes, now)
   expect report.findings.size + report.problems.size > 0
 }
+
+// Hand-written in the shapes that these servers use. Each has the returned message or its header.
+const samples = embed "../samples/"
+
+table sample_says(name: Str) -> Str {
+  "postfix.eml"  => """
+    ann@example.com hard 5.1.1 2026-03-02T09:00:05Z
+    bob@example.com soft 4.4.1 2026-03-02T09:00:05Z
+    """
+  "sendmail.eml" => """
+    cy@example.org soft 4.2.2 2026-03-03T13:14:59Z
+    di@example.org delivered 2.0.0 2026-03-03T09:00:12Z
+    """
+  "exim.eml"     => "ed@example.net hard 5.0.0 2026-03-04T09:00:00Z"
+  "gmail.eml"    => "flo@webmail.example hard 5.1.3 2026-03-05T09:00:06Z"
+  "exchange.eml" => "gus.long-surname@office.example hard 5.1.10 2026-03-06T09:00:03Z"
+  else           => "a sample with no expected answer"
+}
+
+test "each server's report is read, and the returned message isn't" {
+  (name, bytes) = samples[each(0..samples.size)]
+  expect summary(bytes.utf8_lossy().replace("\n", each("\n", "\r\n"))) == sample_says(name)
+}
+
+test "no server's report says something else when it's cut short" {
+  (_, bytes) = samples[each(0..samples.size)]
+  whole = read(bytes, now)
+  for size in 0..bytes.size {
+    report = read(bytes[..size], now)
+    expect report == whole or (report.findings.is_empty() and not report.problems.is_empty())
+  }
+}

@@ -215,3 +215,36 @@ test "saved states that break the ladder's rules are refused" with scenarios {
     expect run_command("list states").exit_code == 2
   })
 }
+
+const samples = embed "../samples/"
+
+test "a mailbox of several servers' reports cites each by its own id" with scenarios {
+  line_end = each("\n", "\r\n")
+  with_tool(() => {
+    entries = samples.map(((_, bytes)) => {
+      "From MAILER-DAEMON Mon Mar  9 00:00:00 2026\n{bytes.utf8_lossy()}\n"
+    })
+
+    write_file("real", entries.join("").replace("\n", line_end))
+    run = run_command("update states real")
+    expect run.exit_code == 0
+    expect run.stdout.lines().filter_map(line => line.cut_text(", real ").1) == [
+      "#4 <20260302090005.4B7Qx21ZtRz9sWC@lists.example>",
+      "#4 <20260302090005.4B7Qx21ZtRz9sWC@lists.example>",
+      "#5 <202603031315.623DF2kq004711@relay.example>",
+      "#2 <E1vxi7Q-000000004Xy-2abc@mx.example.net>",
+      "#3 <69a94610.050a0220.1f2e3d.4c5b.GMR@mx.webmail.example>",
+      "#1 <3f9a6c1e-8b2d-4e7f-a5c0-1d2e3f4a5b6c@EX01.office.example>",
+    ]
+    expect run_command("list states").stdout == """
+      ann@example.com\tretry\t1
+      bob@example.com\tretry\t0
+      cy@example.org\tretry\t0
+      di@example.org\tactive\t0
+      ed@example.net\tretry\t1
+      flo@webmail.example\tretry\t1
+      gus.long-surname@office.example\tretry\t1
+
+      """
+  })
+}
