@@ -2,6 +2,7 @@
 import zone
 import extra/mime
 import ./ladder { Attempt, Outcome }
+import ./status_fields
 
 // Why a message, or one recipient in it, can't be counted.
 pub table Problem | message: Str {
@@ -86,15 +87,6 @@ fn read_recipient(fields: mime.Headers, report_time: Moment?) -> Finding {
   Finding { address, attempt: Attempt { at, outcome }, status }
 }
 
-// Splits a status part at its blank lines, into the report's own fields and each recipient's.
-fn field_groups(body: [u8]) -> List<mime.Headers> {
-  lines = body.split('\n').list()
-  lines
-    .split_where(line => line.trim().is_empty())
-    .filter(group => not group.is_empty())
-    .map(group => mime.Headers.parse(concat([group.join("\n"), "\n\n"])))
-}
-
 fn is_about_a_recipient(fields: mime.Headers) -> Bool {
   ["final-recipient", "original-recipient", "action"].any(name => fields.get(name) is not none)
 }
@@ -114,7 +106,7 @@ fn status_part(part: mime.Part) -> read mime.Part? {
   none
 }
 
-fn status_fields(message: mime.Part, flaws: [mime.RecoverableError]) -> List<mime.Headers> {
+fn field_groups(message: mime.Part, flaws: [mime.RecoverableError]) -> List<mime.Headers> {
   part = status_part(message) else {
     report_type = message.headers.param_lossy("content-type", "report-type") else ""
     if report_type.lower_ascii().ends_with("delivery-status") { fail Problem.damaged }
@@ -123,7 +115,7 @@ fn status_fields(message: mime.Part, flaws: [mime.RecoverableError]) -> List<mim
 
   // A report that's still being written could read differently next time, and so count twice.
   if flaws.has(:missing_final_boundary) and part.end == message.end { fail Problem.damaged }
-  groups = field_groups(part.decoded_body_strict() catch _ { fail Problem.damaged })
+  groups = status_fields.groups(part.decoded_body_strict() catch _ { fail Problem.damaged })
   if not groups.any(is_about_a_recipient) { fail Problem.damaged }
   groups
 }
@@ -139,7 +131,7 @@ pub fn read(bytes: [u8], now: Moment) -> Report {
   (message, flaws) = mime.parse(bytes, mime.Limits {})
   id_field = message.headers.get("message-id") else []
   message_id = mime.parse_message_ids(id_field).first() else id_field.utf8_lossy()
-  groups = status_fields(message, flaws) catch problem {
+  groups = field_groups(message, flaws) catch problem {
     return Report { message_id, findings: [], problems: [problem] }
   }
 

@@ -188,3 +188,58 @@ test "no server's report says something else when it's cut short" {
     expect report == whole or (report.findings.is_empty() and not report.problems.is_empty())
   }
 }
+
+// A report whose status part has these paragraphs of fields.
+fn report_of(paragraphs: [Text]) -> Text {
+  header = "Date: 2 Mar 2026 09:00 GMT\nContent-Type: message/delivery-status\n"
+  "{header}\nReporting-MTA: dns; mx\n\n{paragraphs.join("\n\n")}\n"
+}
+
+const last_attempt = "Last-Attempt-Date: 1 Mar 2026 07:00 GMT"
+
+test "a blank line in a Diagnostic-Code doesn't cut off the fields after it" {
+  diagnostic = "Diagnostic-Code: smtp; 550 No\n{each("", "    ")}\n{each("", " such\n", "such\n")}"
+  (address, outcome) = ("Final-Recipient: rfc822; ann@x\n", "Action: failed\nStatus: 5.1.1\n")
+  fields = each(address + outcome + diagnostic, address + diagnostic + outcome)
+  expect summary(report_of([fields + last_attempt])) == "ann@x hard 5.1.1 2026-03-01T07:00:00Z"
+}
+
+test "stray words before a recipient don't hide it" {
+  (ann, bob) =
+    ("Final-Recipient: ann@x\nAction: delayed", "Final-Recipient: bob@x\nAction: delayed")
+  expect summary(report_of([ann, "and also\n{bob}"]))
+    == "ann@x soft  2026-03-02T09:00:00Z\nbob@x soft  2026-03-02T09:00:00Z"
+}
+
+test "a recipient doesn't take the fields of one that has no address" {
+  ann = "Final-Recipient: ann@x\nAction: delayed\nDiagnostic-Code: smtp; 451 Later"
+  expect summary(report_of([ann, "Action: failed\nStatus: 5.1.1\n{last_attempt}"]))
+    == "ann@x soft  2026-03-02T09:00:00Z\nno_address"
+  expect summary(report_of(["Final-Recipient: ann@x", "Action: failed\nStatus: 5.1.1"]))
+    == "no_outcome\nno_address"
+}
+
+table ReplyLine   | text: Str {
+  folded          | "\t550-5.1.1 no such user"
+  unindented      | "550 5.1.1 <bob@x>: no such user"
+  words           | "Sorry"
+  link            | "https://help.example/550"
+  like_an_action  | " Action: delivered"
+  like_an_address | " Final-Recipient: rfc822; cy@x"
+  spaces          | "    "
+  empty           | ""
+}
+
+test "no Diagnostic-Code changes what's read" (reply: List<ReplyLine>, place: u8, has_cr: Bool) {
+  var fields: List<Text> = [
+    "Final-Recipient: rfc822; ann@x",
+    "Action: failed",
+    "Status: 5.1.1",
+    last_attempt,
+  ]
+  lines = reply.map(line => "\n{line.text}").join("")
+  fields.insert(1 + Int(place) % 4, "Diagnostic-Code: smtp; 550{lines}")
+  message = report_of([fields.join("\n"), "Action: delayed\nFinal-Recipient: rfc822; bob@x"])
+  expect summary(message.replace("\n", if has_cr { "\r\n" } else { "\n" }))
+    == "ann@x hard 5.1.1 2026-03-01T07:00:00Z\nbob@x soft  2026-03-02T09:00:00Z"
+}

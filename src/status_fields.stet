@@ -1,0 +1,56 @@
+// Splits the status part of a report into its own fields and each recipient's. A Diagnostic-Code
+// quotes another server's reply, often with blank or unindented lines, which mustn't hide a field.
+import extra/mime { Headers }
+
+const recipient_names: List<Text> = ["original-recipient", "final-recipient"]
+const detail_names: List<Text> = ["action", "status", "diagnostic-code", "last-attempt-date"]
+
+fn has_any(fields: Headers, names: [Text]) -> Bool {
+  names.any(name => fields.get(name) is not none)
+}
+
+fn begins_a_field(line: [u8]) -> Bool {
+  (before, some(_)) = line.cut(':') else return false
+  name = before.trim_end()
+  not name.is_empty() and name.all(byte => byte is '!'..='~')
+}
+
+// A line that doesn't begin a field continues the one above it, or is dropped if there's none.
+fn parse_paragraph(lines: [[u8]]) -> Headers {
+  var folded = List<u8>()
+  for line in lines {
+    if not begins_a_field(line) {
+      if folded.is_empty() { continue }
+      folded.push(' ')
+    }
+
+    folded.extend(line)
+    folded.push('\n')
+  }
+
+  Headers.parse(folded)
+}
+
+// Whether the blank line between these was only part of a Diagnostic-Code.
+fn carries_on(above: Headers, below: Headers) -> Bool {
+  not has_any(below, recipient_names)
+    and above.get("diagnostic-code") is not none
+    and not detail_names.any(name => above.get(name) is not none and below.get(name) is not none)
+}
+
+// The first group has the report's own fields. Others are left out if they have none that we read.
+pub fn groups(body: [u8]) -> List<Headers> {
+  var found = List<Headers>()
+  for lines in body.split('\n').list().split_where(line => line.trim().is_empty()) {
+    fields = parse_paragraph(lines)
+    is_used = has_any(fields, recipient_names) or has_any(fields, detail_names)
+    if fields.raw.is_empty() or not (is_used or found.is_empty()) { continue }
+    if edit found.last() is some(above) and carries_on(above, fields) {
+      above = Headers.parse(above.raw + fields.raw)
+    } else {
+      found.push(fields)
+    }
+  }
+
+  found
+}
