@@ -38,10 +38,29 @@ claim every action: Str, class: u8? {
   (outcome_of(action, class) == :hard) == (action == "failed" and class == '5')
 }
 
-// A field's value up to the first space or comment, in lower case.
+// Puts a space in place of each comment. Comments nest, and a backslash in one quotes a character.
+fn without_comments(value: Str) -> Text {
+  var kept = "", depth = 0, is_quoted = false
+  for c in value.chars {
+    match c {
+      _ if is_quoted => is_quoted = false
+      '\\' if depth > 0 => is_quoted = true
+      '(' => {
+        depth += 1
+        kept.push(' ')
+      }
+      ')' if depth > 0 => depth -= 1
+      else => if depth == 0 { kept.push_char(c) }
+    }
+  }
+
+  kept
+}
+
+// A field's first word that isn't in a comment, in lower case.
 fn first_word(fields: mime.Headers, name: Str) -> Text {
-  value = (fields.get(name) else return "").utf8_lossy()
-  (value.cut('(').0.words().first() else "").lower_ascii()
+  value = without_comments((fields.get(name) else return "").utf8_lossy())
+  (value.words().first() else "").lower_ascii()
 }
 
 fn status_in(fields: mime.Headers) -> Text {
@@ -57,7 +76,13 @@ fn status_in(fields: mime.Headers) -> Text {
 fn address_in(fields: mime.Headers, name: Str) -> Text? {
   value = try fields.get(name)
   (before, after) = (try value.utf8()).cut(';')
-  if after is not none and before.trim().lower_ascii() is not "rfc822" | "utf-8" { return none }
+  address_type = if after is none {
+    "rfc822"
+  } else {
+    without_comments(before).trim().lower_ascii()
+  }
+
+  if address_type is not "rfc822" | "utf-8" { return none }
   mailboxes = mime.parse_mailboxes_strict(after else before) catch _ { return none }
   [mailbox] = mailboxes else return none
   (user, some(domain)) = mailbox.address.cut_last('@') else return none

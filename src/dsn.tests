@@ -243,3 +243,38 @@ test "no Diagnostic-Code changes what's read" (reply: List<ReplyLine>, place: u8
   expect summary(message.replace("\n", if has_cr { "\r\n" } else { "\n" }))
     == "ann@x hard 5.1.1 2026-03-01T07:00:00Z\nbob@x soft  2026-03-02T09:00:00Z"
 }
+
+table Gap        | text: Str {
+  nothing        | ""
+  space          | " "
+  fold           | "\n\t"
+  comment        | " (failed 4.0.0) "
+  nested_comment | "(a (b) \\) c)"
+  folded_comment | "\n (a\n b)\n "
+}
+
+test "folds and comments between a field's words change nothing" (gaps: [Gap; 12]) {
+  g = gaps.map(gap => gap.text)
+  fields = """
+    Final-Recipient:{g[0]}rfc822{g[1]};{g[2]}ann@x{g[3]}
+    Action:{g[4]}failed{g[5]}
+    Status:{g[6]}5.1.1{g[7]}
+    Last-Attempt-Date:{g[8]}Sun, {g[9]}1 Mar 2026 08:00:00 {g[10]}+0100{g[11]}
+    """
+  expect summary(report_of([fields])) == "ann@x hard 5.1.1 2026-03-01T07:00:00Z"
+}
+
+test "a comment after a date doesn't outweigh its offset" {
+  comment = each("(EST)", "(GMT+05:00)", "(W. Europe (Standard) Time)", "\n (CET)", "(CET", "(été)")
+  expect edited("+0100 (CET)", "+0100 {comment}") == ann_bounced
+}
+
+test "a comment doesn't hide a status that contradicts the action" {
+  expect edited("failed\nStatus: 5.1.1", "delivered\nStatus: (x) 5.1.1") == "no_outcome"
+}
+
+test "a line of spaces is a fold, unless another recipient follows it" {
+  ann = "Final-Recipient: ann@x\n\t\nAction: failed\nStatus: 5.1.1\n\t\n{last_attempt}"
+  expect summary(report_of(["{ann}\n \nFinal-Recipient: bob@x\nAction: delayed"]))
+    == "ann@x hard 5.1.1 2026-03-01T07:00:00Z\nbob@x soft  2026-03-02T09:00:00Z"
+}

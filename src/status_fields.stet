@@ -5,10 +5,6 @@ import extra/mime { Headers }
 const recipient_names: List<Text> = ["original-recipient", "final-recipient"]
 const detail_names: List<Text> = ["action", "status", "diagnostic-code", "last-attempt-date"]
 
-fn has_any(fields: Headers, names: [Text]) -> Bool {
-  names.any(name => fields.get(name) is not none)
-}
-
 fn begins_a_field(line: [u8]) -> Bool {
   (before, some(_)) = line.cut(':') else return false
   name = before.trim_end()
@@ -31,24 +27,30 @@ fn parse_paragraph(lines: [[u8]]) -> Headers {
   Headers.parse(folded)
 }
 
-// Whether the blank line between these was only part of a Diagnostic-Code.
-fn carries_on(above: Headers, below: Headers) -> Bool {
-  not has_any(below, recipient_names)
-    and above.get("diagnostic-code") is not none
-    and not detail_names.any(name => above.get(name) is not none and below.get(name) is not none)
+fn has(fields: Headers, name: Str) -> Bool { fields.get(name) is not none }
+
+// Whether these are one recipient's, with a Diagnostic-Code's blank line or a fold between them.
+fn carries_on(above: Headers, below: Headers, follows_a_fold: Bool) -> Bool {
+  (follows_a_fold or has(above, "diagnostic-code"))
+    and not recipient_names.any(name => has(below, name))
+    and not detail_names.any(name => has(above, name) and has(below, name))
 }
 
 // The first group has the report's own fields. Others are left out if they have none that we read.
 pub fn groups(body: [u8]) -> List<Headers> {
   var found = List<Headers>()
-  for lines in body.split('\n').list().split_where(line => line.trim().is_empty()) {
-    fields = parse_paragraph(lines)
-    is_used = has_any(fields, recipient_names) or has_any(fields, detail_names)
-    if fields.raw.is_empty() or not (is_used or found.is_empty()) { continue }
-    if edit found.last() is some(above) and carries_on(above, fields) {
-      above = Headers.parse(above.raw + fields.raw)
-    } else {
-      found.push(fields)
+  for section in body.split('\n').list().split_where(line => line is [] | ['\r']) {
+    // A line of spaces may be a fold, or may be meant as an empty line.
+    for index, lines in section.split_where(line => line.trim().is_empty()) {
+      fields = parse_paragraph(lines)
+      is_used = recipient_names.any(name => has(fields, name))
+        or detail_names.any(name => has(fields, name))
+      if fields.raw.is_empty() or not (is_used or found.is_empty()) { continue }
+      if edit found.last() is some(above) and carries_on(above, fields, index > 0) {
+        above = Headers.parse(above.raw + fields.raw)
+      } else {
+        found.push(fields)
+      }
     }
   }
 
