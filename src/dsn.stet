@@ -97,9 +97,11 @@ fn time_in(fields: mime.Headers, name: Str) -> Moment? {
   parsed.moment()
 }
 
+const once_for_each_recipient: List<Text> = ["final-recipient", "original-recipient", "action"]
+
 fn read_recipient(fields: mime.Headers, report_time: Moment?) -> Finding {
   // If recipients have run together, there's no telling whose outcome is whose.
-  if fields.get_all("final-recipient").size > 1 { fail Problem.damaged }
+  if once_for_each_recipient.any(name => fields.get_all(name).size > 1) { fail Problem.damaged }
 
   // The original recipient is the one on the list. The final one may be where it forwards to.
   address = address_in(fields, "original-recipient")
@@ -113,7 +115,7 @@ fn read_recipient(fields: mime.Headers, report_time: Moment?) -> Finding {
 }
 
 fn is_about_a_recipient(fields: mime.Headers) -> Bool {
-  ["final-recipient", "original-recipient", "action"].any(name => fields.get(name) is not none)
+  once_for_each_recipient.any(name => fields.get(name) is not none)
 }
 
 // Attached messages aren't searched, since a report that's returned or forwarded is old news.

@@ -278,3 +278,9 @@ test "a line of spaces is a fold, unless another recipient follows it" {
   expect summary(report_of(["{ann}\n \nFinal-Recipient: bob@x\nAction: delayed"]))
     == "ann@x hard 5.1.1 2026-03-01T07:00:00Z\nbob@x soft  2026-03-02T09:00:00Z"
 }
+
+test "one recipient never gets the outcome of another that it has run together with" {
+  first = each("Final-Recipient: ann@x", "Original-Recipient: ann@x")
+  second = "Original-Recipient: bob@x\nAction: delivered\nStatus: 2.0.0"
+  expect summary(report_of(["{first}\nAction: failed\nStatus: 5.1.1\n{second}"])) == "damaged"
+}
