@@ -34,8 +34,8 @@
 - The actions "delivered", "relayed" and "expanded" are all deliveries. Read receipts, bounces in
   free text and reports that are attached to another message are skipped.
 - The recipient is the Original-Recipient if that's usable, and otherwise the Final-Recipient. ASCII
-  letters are put in lower case. A message that names an address twice counts once, as its mildest
-  outcome.
+  letters are put in lower case, and a utf-8 address's escapes, such as `\x{EB}`, are decoded. A
+  message that names an address twice counts once, as its mildest outcome.
 - A Diagnostic-Code may have blank or unindented lines, and any field may have a line of spaces. The
   fields after those are still that recipient's, unless they name another or repeat a field.
 - The time is the Last-Attempt-Date, or else the report's Date, or else the Arrival-Date. An unknown

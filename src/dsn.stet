@@ -72,21 +72,34 @@ fn status_in(fields: mime.Headers) -> Text {
   if is_code { code } else { "" }
 }
 
+// Decodes RFC 6533's escapes, as in zo\x{EB}, which are how an address is written in 7-bit mail.
+fn unescaped(address: Str) -> Text? {
+  var text = "", rest = address
+  while rest.cut_text(`\x{`) is (before, some(escape)) {
+    (digits, some(after)) = escape.cut('}') else return none
+    text.add(before)
+    text.push_char(try Char.of(try u32.of(try digits.parse_digits(16))))
+    rest = after
+  }
+
+  text + rest
+}
+
 // Reads a field such as "rfc822; <Ann@example.com>".
 fn address_in(fields: mime.Headers, name: Str) -> Text? {
   value = try fields.get(name)
   (before, after) = (try value.utf8()).cut(';')
-  address_type = if after is none {
-    "rfc822"
-  } else {
-    without_comments(before).trim().lower_ascii()
+  written: Text = match (without_comments(before).trim().lower_ascii()[..], after) {
+    (_, none) => before
+    ("rfc822", some(address)) => address
+    ("utf-8", some(address)) => try unescaped(address)
+    else => return none
   }
 
-  if address_type is not "rfc822" | "utf-8" { return none }
-  mailboxes = mime.parse_mailboxes_strict(after else before) catch _ { return none }
+  mailboxes = mime.parse_mailboxes_strict(written) catch _ { return none }
   [mailbox] = mailboxes else return none
   (user, some(domain)) = mailbox.address.cut_last('@') else return none
-  if user.is_empty() or domain.is_empty() { return none }
+  if user.is_empty() or domain.is_empty() or domain.has(' ') { return none }
   if mailbox.address.chars.any(c => c.is_unsafe_to_print() or c == '\t') { return none }
   mailbox.address.lower_ascii()
 }

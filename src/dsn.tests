@@ -284,3 +284,15 @@ test "one recipient never gets the outcome of another that it has run together w
   second = "Original-Recipient: bob@x\nAction: delivered\nStatus: 2.0.0"
   expect summary(report_of(["{first}\nAction: failed\nStatus: 5.1.1\n{second}"])) == "damaged"
 }
+
+test "an international address is the same with or without escapes" {
+  spelling = each("zoë+1@例.example", `zo\x{EB}\x{2B}1@\x{4F8B}.example`, `Zo\x{eb}+1@例.example`)
+  expect edited("rfc822; ann@example.com", "utf-8; {spelling}")
+    == "zoë+1@例.example hard 5.1.1 2026-03-02T09:00:05Z"
+}
+
+test "a bad escape or words after the domain don't make a new recipient" {
+  spelling =
+    each(`a\x{EB@b`, `a\x{}@b`, `a\x{D800}@b`, `a\x{100000041}@b`, `a\x{1B}@b`, "a@b is gone")
+  expect edited("rfc822; ann@example.com", "utf-8; {spelling}") == "no_address"
+}
