@@ -1,5 +1,7 @@
 // One recipient's way along the ladder. Reports may come in any order and any number of times, so
 // the history keeps each one since the last delivery, with the state that it led to.
+part history_rules
+
 import json { Json }
 import ./ladder { Attempt, Outcome, State, Window }
 
@@ -53,26 +55,6 @@ pub data Move { from: State, to: State, causes: List<Event> }
 // after them were taken again, so `moves` may then start from an earlier state than `before`.
 pub data Change { before: State, after: State, count: Size, late: List<Event>, moves: List<Move> }
 
-// Whether the `n` steps up to and including `last` are hard bounces that fit in the window.
-spec fn is_hard_run(steps: [Step], last: Int, n: Int, window: Duration) -> Bool {
-  1 <= n <= last + 1 <= steps.size and every i in last + 1 - n..=last {
-    steps[i].event.attempt.outcome == :hard
-      and 0
-        <= steps[last].event.attempt.at.micros() - steps[i].event.attempt.at.micros()
-        <= window.micros()
-  }
-}
-
-// A step suspends or quarantines exactly when it ends a long enough run of hard bounces.
-spec fn escalates_rightly(steps: [Step], i: Int, window: Duration) -> Bool {
-  if not 0 < i < steps.size { return true }
-  match steps[i - 1].state {
-    :backoff => (steps[i].state == :suspended) == is_hard_run(steps, i, 3, window)
-    :suspended => (steps[i].state == :quarantined) == is_hard_run(steps, i, 4, window)
-    else => true
-  }
-}
-
 // Adds a step for each of the events from `steps.size` on.
 fn advance(edit steps: List<Step>, events: [Event], window: Window) {
   proved require steps.size <= events.size, is_legal_path(steps)
@@ -84,7 +66,7 @@ fn advance(edit steps: List<Step>, events: [Event], window: Window) {
   claim steps.size == events.size, is_legal_path(steps)
   claim every i in 0..steps.size { steps[i].event == events[i] }
   claim every i in 0..(old steps).size { steps[i] == (old steps)[i] }
-  claim every i in (old steps).size..steps.size { escalates_rightly(steps, i, window) }
+  claim every i in (old steps).size..steps.size { follows_ladder(steps, i, window) }
 
   attempts = events.map(event => event.attempt)
   for index in steps.size..events.size {
@@ -154,8 +136,10 @@ fn merge(steps: [Step], unseen: [Event]) -> (List<Event>, Size) {
 pub fn History.record(edit self, events: [Event], window: Window) -> Change? {
   // Each step that this call takes keeps to the window.
   claim every i in 0..@steps.size {
-    (old @steps).has(@steps[i]) or escalates_rightly(@steps, i, window)
+    (old @steps).has(@steps[i]) or follows_ladder(@steps, i, window)
   }
+
+  claim (@count == old @count and @steps == old @steps) or is_count(@steps, @count, window)
 
   unseen = @unseen(events)
   if unseen.is_empty() { return none }

@@ -33,6 +33,15 @@ pub spec fn ends_in_hard_run(attempts: [Attempt], n: Int, window: Duration) -> B
   }
 }
 
+// Whether the last two attempts are both bounces, with at most `window` between them.
+pub spec fn ends_in_two_bounces(attempts: [Attempt], window: Duration) -> Bool {
+  if attempts.size < 2 { return false }
+  (first, second) = (attempts[attempts.size - 2], attempts[attempts.size - 1])
+  first.outcome != :delivered
+    and second.outcome != :delivered
+    and second.at.micros() - first.at.micros() <= window.micros()
+}
+
 pub spec fn in_time_order(attempts: [Attempt]) -> Bool {
   every i in 0..attempts.size {
     every j in i..attempts.size { attempts[i].at <= attempts[j].at }
@@ -58,6 +67,12 @@ pub fn next_state(state: State, attempts: [Attempt], window: Window) -> State {
   claim if outcome == :delivered { result == :active } else { Int(result) >= Int(state) }
   claim if outcome == :soft { result == state or result is :retry | :backoff }
 
+  // Any bounce leads to retry, and backoff takes two in a row within the window.
+  claim if state == :active { (result == :retry) == (outcome != :delivered) }
+  claim if state == :retry {
+    (result == :backoff) == ends_in_two_bounces(attempts, window)
+  }
+
   // Suspension and quarantine happen exactly when there's such a run of hard bounces.
   claim if in_time_order(attempts) and state == :backoff {
     (result == :suspended) == ends_in_hard_run(attempts, 3, window)
@@ -75,6 +90,10 @@ pub fn next_state(state: State, attempts: [Attempt], window: Window) -> State {
 // The number of consecutive hard bounces that `attempts` ends with, within the window of the last.
 pub fn hard_count(attempts: [Attempt], window: Window) -> Size {
   claim if attempts.last() is some(last) { (result == 0) == (last.outcome != :hard) }
+  claim if in_time_order(attempts) {
+    ends_in_hard_run(attempts, result, window)
+      and not ends_in_hard_run(attempts, result + 1, window)
+  }
 
   latest = attempts.last() else return 0
   interruption = attempts.find_last_where(attempt => {
