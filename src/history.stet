@@ -1,6 +1,6 @@
 // One recipient's way along the ladder. Reports may come in any order and any number of times, so
 // the history keeps each one since the last delivery, with the state that it led to.
-part history_rules
+part history_rules, history_promises
 
 import json { Json }
 import ./ladder { Attempt, Outcome, State, Window }
@@ -88,16 +88,11 @@ fn moves_from(steps: [Step], start: Size) -> List<Move> {
   moves
 }
 
-spec fn is_in_order(events: [Event]) -> Bool {
-  every i in 0..events.size {
-    every j in i + 1..events.size { events[i].key() < events[j].key() }
-  }
-}
-
 // Of events that are the same, this keeps the first.
 fn in_order_once_each(events: [Event]) -> List<Event> {
   claim is_in_order(result)
   claim every event in result { events.has(event) }
+  claim every event in events { has_same(result, event) }
   claim result.is_empty() == events.is_empty()
 
   var ordered = events.sorted_by(event => event.key())
@@ -108,6 +103,8 @@ fn in_order_once_each(events: [Event]) -> List<Event> {
 // Returns the events that could still matter and aren't recorded yet, in order, once each.
 fn History.unseen(self, events: [Event]) -> List<Event> {
   claim is_in_order(result)
+  claim every event in result { events.has(event) and not accounts_for(@steps, event) }
+  claim every event in events { accounts_for(@steps, event) or has_same(result, event) }
 
   in_order_once_each(events.filter(event => {
     index = @steps.partition_point(step => step.event.key() < event.key())
@@ -124,8 +121,14 @@ fn merge(steps: [Step], unseen: [Event]) -> (List<Event>, Size) {
     every j in i + 1..steps.size { steps[i].event.key() < steps[j].event.key() }
   }
 
+  proved require every event in unseen { not accounts_for(steps, event) }
+
   claim is_in_order(result.0), result.1 <= steps.size, result.1 < result.0.size
   claim every i in 0..result.1 { result.0[i] == steps[i].event }
+  claim result.0[result.1] == unseen[0]
+  claim every step in steps { result.0.has(step.event) }
+  claim every event in unseen { result.0.has(event) }
+  claim every event in result.0 { unseen.has(event) or has_step(steps, event) }
 
   recorded = steps.map(step => step.event)
   kept = recorded.find_where(event => event.key() >= unseen[0].key()) else recorded.size
@@ -134,12 +137,7 @@ fn merge(steps: [Step], unseen: [Event]) -> (List<Event>, Size) {
 
 // Records events that are in any order. Returns none if they moved nobody.
 pub fn History.record(edit self, events: [Event], window: Window) -> Change? {
-  // Each step that this call takes keeps to the window.
-  claim every i in 0..@steps.size {
-    (old @steps).has(@steps[i]) or follows_ladder(@steps, i, window)
-  }
-
-  claim (@count == old @count and @steps == old @steps) or is_count(@steps, @count, window)
+  claim is_update(old self, events, window, self)
 
   unseen = @unseen(events)
   if unseen.is_empty() { return none }
@@ -149,6 +147,8 @@ pub fn History.record(edit self, events: [Event], window: Window) -> Change? {
   (timeline, kept) = merge(@steps, unseen)
   @steps.truncate(kept)
   advance(edit @steps, timeline, window)
+  spec path = @steps
+  prove is_replay((old self).steps, events, window, path, kept)
   moves = moves_from(@steps, kept)
   @count = ladder.hard_count(timeline.map(event => event.attempt), window)
 
@@ -157,6 +157,9 @@ pub fn History.record(edit self, events: [Event], window: Window) -> Change? {
     @steps.remove_range(0, delivery)
   }
 
+  prove is_what_remains(path, @steps)
+  prove is_count(@steps, @count, window)
+  proof is_update_by(old self, events, window, self, Replay { path, kept })
   if moves.is_empty() and @state() == before { return none }
   Change { before, after: @state(), count: @count, late, moves }
 }

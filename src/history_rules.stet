@@ -43,3 +43,89 @@ spec fn is_count(steps: [Step], count: Int, window: Duration) -> Bool {
   is_hard_run(steps, steps.size - 1, count, window)
     and not is_hard_run(steps, steps.size - 1, count + 1, window)
 }
+
+spec fn is_in_order(events: [Event]) -> Bool {
+  every i in 0..events.size {
+    every j in i + 1..events.size { events[i].key() < events[j].key() }
+  }
+}
+
+// Whether one of `events` is this report, or a copy of it.
+spec fn has_same(events: [Event], event: Event) -> Bool {
+  any other in events { other.key() == event.key() }
+}
+
+spec fn has_step(steps: [Step], event: Event) -> Bool {
+  any step in steps { step.event == event }
+}
+
+// Whether this report or a copy is a step, or is older than the delivery that the steps begin with.
+spec fn accounts_for(steps: [Step], event: Event) -> Bool {
+  (any step in steps { step.event.key() == event.key() })
+    or (steps.size > 0
+      and steps[0].event.attempt.outcome == :delivered
+      and event.key() < steps[0].event.key())
+}
+
+// Whether `path` is the steps `before`, with the new ones among `events` in their places.
+spec fn is_replay(
+  before: [Step],
+  events: [Event],
+  window: Duration,
+  path: [Step],
+  kept: Int,
+) -> Bool {
+  // No report is lost, made up, repeated or out of order.
+  (every step in before { has_step(path, step.event) })
+    and (every event in events { accounts_for(path, event) })
+    and (every step in path { has_step(before, step.event) or events.has(step.event) })
+    and (every i in 0..path.size {
+      every j in i + 1..path.size { path[i].event.key() < path[j].event.key() }
+    })
+    // The steps before the first new report stay as they were, and the rest keep to this window.
+    and 0 <= kept <= before.size
+    and kept < path.size
+    and not accounts_for(before, path[kept].event)
+    and (every i in 0..kept { path[i] == before[i] })
+    and (every i in kept..path.size { follows_ladder(path, i, window) })
+}
+
+// Whether `steps` is `path` from its last delivery on, or all of it if there's none.
+spec fn is_what_remains(path: [Step], steps: [Step]) -> Bool {
+  0 < steps.size <= path.size
+    and (every i in 0..steps.size { steps[i] == path[path.size - steps.size + i] })
+    and (steps.size == path.size or steps[0].event.attempt.outcome == :delivered)
+    and (every i in 1..steps.size { steps[i].event.attempt.outcome != :delivered })
+}
+
+// All of a recipient's steps in one run, of which the first `kept` weren't taken again.
+spec data Replay { path: List<Step>, kept: Int }
+
+spec fn is_update_with(
+  before: History,
+  events: [Event],
+  window: Duration,
+  after: History,
+  replay: Replay,
+) -> Bool {
+  is_replay(before.steps, events, window, replay.path, replay.kept)
+    and is_what_remains(replay.path, after.steps)
+    and is_count(after.steps, after.count, window)
+}
+
+// All that recording `events` does to a history.
+pub spec fn is_update(before: History, events: [Event], window: Duration, after: History) -> Bool {
+  if every event in events { accounts_for(before.steps, event) } { return after == before }
+  any replay: Replay { is_update_with(before, events, window, after, replay) }
+}
+
+proof fn is_update_by(
+  before: History,
+  events: [Event],
+  window: Duration,
+  after: History,
+  replay: Replay,
+) {
+  require is_update_with(before, events, window, after, replay)
+  claim is_update(before, events, window, after)
+}
