@@ -1,6 +1,6 @@
 // One recipient's way along the ladder. Reports may come in any order and any number of times, so
 // the history keeps each one since the last delivery, with the state that it led to.
-part history_rules, history_promises
+part history_rules, history_promises, history_lemmas
 
 import json { Json }
 import ./ladder { Attempt, Outcome, State, Window }
@@ -76,8 +76,13 @@ fn advance(edit steps: List<Step>, events: [Event], window: Window) {
 }
 
 fn moves_from(steps: [Step], start: Size) -> List<Move> {
+  proved require start <= steps.size
+  claim tells_moves(result, steps, start, steps.size)
+
   var moves = List<Move>()
   for index in start..steps.size {
+    invariant tells_moves(moves, steps, start, index)
+
     from = state_before(steps, index)
     to = steps[index].state
     if from == to { continue }
@@ -117,10 +122,7 @@ fn History.unseen(self, events: [Event]) -> List<Event> {
 // Merges new events with the recorded ones. Also returns how many steps come before them all.
 fn merge(steps: [Step], unseen: [Event]) -> (List<Event>, Size) {
   proved require not unseen.is_empty(), is_in_order(unseen)
-  proved require every i in 0..steps.size {
-    every j in i + 1..steps.size { steps[i].event.key() < steps[j].event.key() }
-  }
-
+  proved require steps_are_in_order(steps)
   proved require every event in unseen { not accounts_for(steps, event) }
 
   claim is_in_order(result.0), result.1 <= steps.size, result.1 < result.0.size
@@ -137,12 +139,13 @@ fn merge(steps: [Step], unseen: [Event]) -> (List<Event>, Size) {
 
 // Records events that are in any order. Returns none if they moved nobody.
 pub fn History.record(edit self, events: [Event], window: Window) -> Change? {
-  claim is_update(old self, events, window, self)
+  claim is_update(old self, events, window, self, result)
 
   unseen = @unseen(events)
   if unseen.is_empty() { return none }
   before = @state()
   late = unseen.filter(event => @steps.last() is some(last) and event.key() < last.event.key())
+  prove lists_late(late, (old self).steps, events)
 
   (timeline, kept) = merge(@steps, unseen)
   @steps.truncate(kept)
@@ -159,7 +162,13 @@ pub fn History.record(edit self, events: [Event], window: Window) -> Change? {
 
   prove is_what_remains(path, @steps)
   prove is_count(@steps, @count, window)
-  proof is_update_by(old self, events, window, self, Replay { path, kept })
-  if moves.is_empty() and @state() == before { return none }
-  Change { before, after: @state(), count: @count, late, moves }
+  change = if moves.is_empty() and @state() == before {
+    none
+  } else {
+    some(Change { before, after: @state(), count: @count, late, moves })
+  }
+
+  prove is_told(change, old self, events, self, Replay { path, kept })
+  proof is_update_by(old self, events, window, self, change, Replay { path, kept })
+  change
 }
