@@ -99,3 +99,165 @@ pub proof fn no_change_is_silent(
     }
   }
 }
+
+// These two show that `is_history_of` holds after any number of runs with one window. The promises
+// below them start from that.
+pub proof fn a_new_history_has_no_mail(window: Window) {
+  claim is_history_of(History.new(), [], window)
+}
+
+pub proof fn a_run_adds_its_mail(
+  before: History,
+  mail: [Event],
+  events: [Event],
+  window: Window,
+  after: History,
+  change: Change?,
+) {
+  require is_history_of(before, mail, window), is_update(before, events, window, after, change)
+
+  claim is_history_of(after, mail + events, window)
+
+  prove every replay: Replay {
+    if is_update_with(before, events, window, after, change, replay) {
+      is_history_of(after, mail + events, window)
+    }
+  } by {
+    prove every i in 0..replay.kept { follows_ladder(replay.path, i, window) } by {
+      a_kept_step_follows_the_ladder(before.steps, replay.path, i, window)
+    }
+
+    prove every i in 0..after.steps.size { follows_ladder(after.steps, i, window) } by {
+      a_remaining_step_follows_the_ladder(replay.path, after.steps, i, window)
+    }
+
+    prove every event in mail + events { accounts_for(after.steps, event) } by {
+      a_replay_forgets_nothing(before.steps, events, window, replay.path, replay.kept, event)
+      what_remains_accounts_for(replay.path, after.steps, event)
+    }
+
+    prove every step in after.steps { (mail + events).has(step.event) }
+  }
+}
+
+// The order of the mailboxes, how they're split into runs, and copies of messages make no
+// difference.
+pub proof fn order_makes_no_difference(
+  one: History,
+  mail: [Event],
+  other: History,
+  other_mail: [Event],
+  window: Window,
+) {
+  require is_history_of(one, mail, window), is_history_of(other, other_mail, window)
+  require every event in mail { has_same(other_mail, event) }
+  require every event in other_mail { has_same(mail, event) }
+
+  claim one.state() == other.state(), one.count == other.count
+
+  prove every step in one.steps { accounts_for(other.steps, step.event) }
+  prove every step in other.steps { accounts_for(one.steps, step.event) }
+
+  the_same_reports_line_up(one.steps, other.steps, one.steps.size + other.steps.size)
+  the_same_steps_lead_to_the_same_state(one.steps, other.steps, one.steps.size, window)
+  prove is_count(other.steps, one.count, window)
+}
+
+// Whether `run` is some of the mail, oldest first, that fits in the window, and nothing but hard
+// bounces has come since it began.
+spec fn is_unbroken_run(run: [Event], mail: [Event], window: Window) -> Bool {
+  run.size > 0
+    and is_in_order(run)
+    and (every bounce in run {
+      mail.has(bounce) and is_within(bounce, run[run.size - 1], window)
+    })
+    and every event in mail {
+      event.attempt.at < run[0].attempt.at or event.attempt.outcome == :hard
+    }
+}
+
+// An address that keeps bouncing does get suspended, and then quarantined, whatever came before.
+pub proof fn a_dead_address_is_stopped(
+  history: History,
+  mail: [Event],
+  run: [Event],
+  window: Window,
+) {
+  require is_history_of(history, mail, window), is_unbroken_run(run, mail, window)
+
+  claim if run.size >= 3 { history.state() is :suspended | :quarantined }
+  claim if run.size >= 4 { history.state() == :quarantined }
+
+  steps = history.steps
+  prove every bounce in run { accounts_for(steps, bounce) }
+  prove every bounce in run {
+    any step in steps { step.event.key() == bounce.key() }
+  }
+
+  (first, last) = (place_of(steps, run[0]), place_of(steps, run[run.size - 1]))
+  reports_take_up_room(steps, run, run.size - 1)
+  prove every i in first..steps.size { steps[i].event.attempt.outcome == :hard }
+  prove is_hard_run(steps, last, last + 1 - first, window)
+  a_hard_run_climbs(steps, last, min(run.size, 4), window)
+  bounces_never_lead_down(steps, last + 1, steps.size, window)
+}
+
+// Whether these are different hard bounces in the mail that fit in the window, with no other kind
+// of report among them and no delivery since.
+spec fn is_reason_to_stop(run: [Event], mail: [Event], window: Window) -> Bool {
+  if run.size == 0 { return false }
+  (first, last) = (run[0], run[run.size - 1])
+  is_in_order(run)
+    and (every bounce in run { mail.has(bounce) and bounce.attempt.outcome == :hard })
+    and is_within(first, last, window)
+    and every event in mail {
+      match event.attempt.outcome {
+        :hard => true
+        :soft => not first.attempt.at <= event.attempt.at < last.attempt.at
+        :delivered => event.attempt.at < first.attempt.at
+      }
+    }
+}
+
+// The reports of the run that led to the state that `steps` end in.
+spec fn run_behind(steps: [Step]) -> [Event] {
+  state = state_after(steps, steps.size)
+  arrival = steps.find_where(step => step.state == state) else 0
+  steps[max(arrival + 1 - reports_needed(state), 0)..min(arrival + 1, steps.size)].map(
+    step => step.event
+  )
+}
+
+// An address that only fails now and then is never suspended or quarantined.
+pub proof fn a_live_address_is_not_stopped(history: History, mail: [Event], window: Window) {
+  require is_history_of(history, mail, window), history.state() is :suspended | :quarantined
+
+  claim is_reason_to_stop(run_behind(history.steps), mail, window)
+  claim run_behind(history.steps).size == if history.state() == :suspended { 3 } else { 4 }
+
+  steps = history.steps
+  arrival = steps.find_where(step => step.state == history.state()) else 0
+  n = reports_needed(history.state())
+  prove steps[arrival].state == history.state(), state_after(steps, arrival) != history.state()
+  prove is_hard_run(steps, arrival, n, window)
+  run = run_behind(steps)
+  prove run.size == n
+  prove every k in 0..n { run[k] == steps[arrival + 1 - n + k].event }
+  prove is_in_order(run)
+  prove every event in mail {
+    if event.attempt.outcome == :delivered { event.attempt.at < run[0].attempt.at }
+  } by {
+    a_delivery_comes_before_every_bounce(steps, event, arrival + 1 - n)
+  }
+
+  prove every event in mail {
+    if event.attempt.outcome == :soft {
+      not run[0].attempt.at <= event.attempt.at < run[n - 1].attempt.at
+    }
+  } by {
+    no_soft_bounce_is_inside_a_run(steps, event, arrival, n, window)
+  }
+
+  prove every bounce in run { mail.has(bounce) and bounce.attempt.outcome == :hard }
+  prove is_within(run[0], run[n - 1], window)
+}

@@ -196,3 +196,13 @@ pub spec fn is_update(
     is_update_with(before, events, window, after, change, replay)
   }
 }
+
+// Whether `history` is what all of `mail` comes to, if every run has used the same window.
+pub spec fn is_history_of(history: History, mail: [Event], window: Window) -> Bool {
+  steps = history.steps
+  (every event in mail { accounts_for(steps, event) })
+    and (every step in steps { mail.has(step.event) })
+    and (every i in 0..steps.size { follows_ladder(steps, i, window) })
+    and (every i in 1..steps.size { steps[i].event.attempt.outcome != :delivered })
+    and is_count(steps, history.count, window)
+}
