@@ -188,6 +188,7 @@ pub spec fn is_update(
   after: History,
   change: Change?,
 ) -> Bool {
+  opaque
   if every event in events { accounts_for(before.steps, event) } {
     return after == before and change is none
   }

@@ -1,6 +1,6 @@
 // Every recipient that a report has ever named.
 import json { Json }
-import ./history { Change, Event, History }
+import ./history { Change, Event, History, is_update }
 import ./ladder { Window }
 
 // `recipients` has no default, so that some other JSON file isn't taken for an empty roster.
@@ -14,14 +14,72 @@ pub fn Roster.decode(saved: [u8]) -> Roster { json.decode_saved<Roster>(saved) }
 
 pub fn Roster.encode(self) -> Text { "{json.encode(self)}\n" }
 
+spec fn Roster.history_of(self, address: Text) -> History {
+  @recipients.get(address) else History.new()
+}
+
+// Whether `after` and `changes` are what this recipient's own events and no others lead to.
+spec fn is_recorded(
+  before: Roster,
+  address: Text,
+  own_events: [Event],
+  window: Window,
+  after: History,
+  changes: [(Text, Change)],
+) -> Bool {
+  history = before.history_of(address)
+  (every entry in changes {
+    entry.0 != address or is_update(history, own_events, window, after, entry.1)
+  })
+    and (changes.any(entry => entry.0 == address)
+      or is_update(history, own_events, window, after, none))
+}
+
+// Each recipient gets their own reports and this window, and nobody else changes or is reported.
+pub spec fn is_run(
+  before: Roster,
+  events: Map<Text, List<Event>>,
+  window: Window,
+  after: Roster,
+  changes: [(Text, Change)],
+) -> Bool {
+  (every address, own_events in events {
+    after.recipients.get(address) is some(history)
+      and is_recorded(before, address, own_events, window, history, changes)
+  })
+    and (every address: Text {
+      events.has(address) or after.recipients.get(address) == before.recipients.get(address)
+    })
+    and (every entry in changes { events.has(entry.0) })
+    and (every i in 1..changes.size { changes[i - 1].0 < changes[i].0 })
+}
+
 // Returns who changed, in order of address.
 pub fn Roster.record(
   edit self,
   events: Map<Text, List<Event>>,
   window: Window,
 ) -> List<(Text, Change)> {
+  claim is_run(old self, events, window, self, result)
+
   var changes = List<(Text, Change)>()
   for address, own_events in events {
+    invariant every other: Text {
+      (events.has(other) and not _rest.has(other))
+        or @recipients.get(other) == (old @recipients).get(other)
+    }
+
+    invariant every entry in changes { events.has(entry.0) and not _rest.has(entry.0) }
+    invariant every i in 0..changes.size {
+      every j in 0..i { changes[i].0 != changes[j].0 }
+    }
+
+    invariant every done, its_events in events {
+      _rest.has(done)
+        or (@recipients.get(done) is some(after)
+          and is_recorded(old self, done, its_events, window, after, changes))
+    }
+
     edit recipient = @recipients.get_or_insert(address, History.new())
     if recipient.record(own_events, window) is some(change) { changes.push((address, change)) }
   }

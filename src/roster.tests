@@ -1,0 +1,27 @@
+import ./history { Citation }
+import ./ladder { Attempt, Outcome }
+
+fn on(day: Int, outcome: Outcome) -> Event {
+  attempt = Attempt { at: Moment.epoch() + 24h * day, outcome }
+  Event { attempt, status: "", message: Citation { id: "", mailbox: "in", number: 1 } }
+}
+
+test "any roster that mail leads to is read back as it was saved" (
+  runs: List<(List<(Text, Event)>, Window)>,
+) {
+  var roster = Roster.new()
+  for (mail, window) in runs {
+    var events = Map<Text, List<Event>>()
+    for (address, event) in mail { events.get_or_insert(address, []).push(event) }
+    _ = roster.record(events, window)
+    expect Roster.decode(roster.encode()).recipients == roster.recipients
+  }
+}
+
+test "a run leaves alone whoever its mail doesn't name" {
+  var roster = Roster.new()
+  _ = roster.record(Map.of_pairs([("cy", [on(0, :hard)]), ("bob", [on(0, :hard)])]), 48h)
+  changes = roster.record(Map.of_pairs([("cy", [on(2, :hard)]), ("ann", [on(1, :soft)])]), 48h)
+  expect changes.map(((address, _)) => address) == ["ann", "cy"]
+  expect roster.listing() == "ann\tretry\t0\nbob\tretry\t1\ncy\tbackoff\t2\n"
+}
