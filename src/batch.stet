@@ -13,11 +13,34 @@ pub data Batch {
   message_count: Int = 0,
 }
 
+spec fn Batch.events_of(self, address: Text) -> [Event] { @events.get(address) else [] }
+
+spec fn events_in(findings: [dsn.Finding], address: Text, message: Citation) -> [Event] {
+  own = findings.filter(found => found.address == address)
+  own.map(found => Event { attempt: found.attempt, status: found.status, message })
+}
+
 fn Batch.add(edit self, report: dsn.Report, mailbox: Str, number: Int) {
+  spec cited = Citation { id: report.message_id, mailbox, number }
+
+  // Each finding is filed under its own address and cites this message, and no problem is dropped.
+  claim every address: Text {
+    @events_of(address)
+      == (old self).events_of(address) + events_in(report.findings, address, cited)
+  }
+
+  claim @skipped
+    == old @skipped + report.problems.map(problem => Skipped { message: cited, problem })
+
   message = Citation { id: report.message_id, mailbox, number }
   @message_count += 1
   for problem in report.problems { @skipped.push(Skipped { message, problem }) }
-  for found in report.findings {
+  for at, found in report.findings {
+    invariant every address: Text {
+      @events_of(address)
+        == (old self).events_of(address) + events_in(report.findings[..at], address, cited)
+    }
+
     event = Event { attempt: found.attempt, status: found.status, message }
     @events.get_or_insert(found.address, []).push(event)
   }

@@ -13,6 +13,36 @@ import ./roster { Roster }
 claim before save_states(_, _, _) { print_report returned _ }
 claim never uses files except [files.read, save_states]
 
+// The run is on the mail that was read, with the window that was asked for.
+claim before Roster.record(_, events, window) {
+  last read_mailboxes returned mail
+    and identical(events, mail.events)
+    and last cli.read<Command>(_, _, _, _, _) returned :update(_, _, settings)
+    and window == settings.window
+}
+
+// It starts from the states that were read, or from none if there's no such file.
+claim before Roster.record(recipients, _, _) {
+  last file_changes.snapshot returned as_read and match as_read.bytes {
+    some(saved) => last Roster.decode(source) returned decoded
+      and source == saved
+      and identical(recipients, decoded)
+    none => identical(recipients, Roster.new())
+  }
+}
+
+// What's reported and what's saved are that run's results.
+claim before report.print_entries(printed, skipped) {
+  last Roster.record returned changes
+    and printed == changes
+    and last read_mailboxes returned mail
+    and skipped == mail.skipped
+}
+
+claim before save_states(_, _, saved) {
+  last Roster.record(updated, _, _) returned _ and identical(saved, updated)
+}
+
 // Moves a mailing list's recipients along the bounce ladder.
 type Command =
   // read mbox files, report who moved and why, and save the new states
@@ -53,13 +83,21 @@ fn decode_states(file: cli.File, saved: [u8]) -> Roster {
 
 fn print_report(changes: [(Text, Change)], mail: Batch) {
   claim if succeeds { io.with_stdout returned _ }
+  claim if succeeds {
+    report.print_entries returned _ and io.with_stdout never failed
+  }
 
-  io.with_stdout(add => report.write(changes, mail, add)) catch e {
+  report.print(changes, mail) catch e {
     fail Failure.write_failed("the report is incomplete, so nothing was saved: {e.unquoted()}")
   }
 }
 
 fn save_states(file: cli.File, as_read: file_changes.Snapshot, recipients: Roster) {
+  claim if succeeds { file_changes.Snapshot.replace_if_unchanged returned _ }
+  claim before file_changes.Snapshot.replace_if_unchanged(_, _, bytes, _) {
+    bytes == recipients.encode()
+  }
+
   as_read.replace_if_unchanged(file.path(), recipients.encode()) catch e {
     reason = if e.reason == :changed { "another run changed them" } else { "{e.unquoted()}" }
     fail Failure.write_failed("the states couldn't be saved, so run this again: {reason}")
@@ -67,6 +105,8 @@ fn save_states(file: cli.File, as_read: file_changes.Snapshot, recipients: Roste
 }
 
 fn update(states: cli.File, mailboxes: [cli.File], window: Window) -> u8 {
+  claim if succeeds { save_states returned _ }
+
   mail = read_mailboxes(mailboxes)
   as_read = file_changes.snapshot(states.path()) catch e {
     fail Failure.read_failed("{e.unquoted()}")

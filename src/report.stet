@@ -1,7 +1,8 @@
 // Words the report of who changed and why.
+import io
 import printf
 import time
-import ./batch { Batch }
+import ./batch { Batch, Skipped }
 import ./history { Change, Citation, Event, Move }
 import ./ladder { Outcome }
 
@@ -41,15 +42,30 @@ fn paragraph(address: Str, change: Change) -> Text {
     for event in move.causes { text.add(event_line(event)) }
   }
 
-  text
+  text + "\n"
 }
 
-pub fn write<E>(changes: [(Text, Change)], mail: Batch, add: fn([u8]) fails E) {
-  for (address, change) in changes { add("{paragraph(address, change)}\n") }
-  for skipped in mail.skipped {
-    add("skipped {cite(skipped.message)}: {skipped.problem.message}\n")
+fn skipped_line(skipped: Skipped) -> Text {
+  "skipped {cite(skipped.message)}: {skipped.problem.message}\n"
+}
+
+fn print_entries(changes: [(Text, Change)], skipped: [Skipped]) {
+  // No change and no skipped message is left out.
+  claim if succeeds {
+    io.printed()
+      == changes.flat_map(entry => paragraph(entry.0, entry.1).bytes)
+        + skipped.flat_map(entry => skipped_line(entry).bytes)
   }
 
+  io.with_stdout(add => {
+    for (address, change) in changes { add(paragraph(address, change)) }
+    for entry in skipped { add(skipped_line(entry)) }
+  })
+}
+
+pub fn print(changes: [(Text, Change)], mail: Batch) {
+  print_entries(changes, mail.skipped)
   messages = mail.message_count.with_noun("message", "messages")
-  add("{messages} read, {changes.size.with_noun("recipient", "recipients")} moved\n")
+  recipients = changes.size.with_noun("recipient", "recipients")
+  io.with_stdout(add => add("{messages} read, {recipients} moved\n"))
 }

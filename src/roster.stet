@@ -36,7 +36,7 @@ spec fn is_recorded(
 }
 
 // Each recipient gets their own reports and this window, and nobody else changes or is reported.
-pub spec fn is_run(
+spec fn is_run(
   before: Roster,
   events: Map<Text, List<Event>>,
   window: Window,
