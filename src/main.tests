@@ -248,3 +248,79 @@ test "a mailbox of several servers' reports cites each by its own id" with scena
       """
   })
 }
+
+type Person = ann | bob
+type Day = Int where 1 <= it <= 9
+type Kind = Int where 0 <= it <= 5
+type Letter { to: Person, day: Day, kind: Kind, is_in_second_box: Bool }
+type Letters = List<Letter> where it.size <= 24
+
+// Most are hard, so that the upper rungs are reached.
+table status_of(kind: Kind) -> Str {
+  4    => "4.2.2"
+  5    => "2.0.0"
+  else => "5.1.1"
+}
+
+// What the report says of one person, with a window of 3 days, worked out from README.md.
+fn model_paragraph(person: Person, letters: [Letter]) -> Text {
+  names: List<Text> = ["active", "retry", "backoff", "suspended", "quarantined"]
+  var rung = 0, moves = "", bounces = List<(Int, Text)>(), hard = List<(Int, Text)>()
+  for day in 1..=9 {
+    for (status, words) in [
+      ("5.1.1", "hard bounce"),
+      ("4.2.2", "soft bounce"),
+      ("2.0.0", "delivery"),
+    ] {
+      for index, letter in letters {
+        if letter.to != person or letter.day != day or status_of(letter.kind) != status { continue }
+        number =
+          letters[..index + 1].count(other => other.is_in_second_box == letter.is_in_second_box)
+        place = "{if letter.is_in_second_box { "two" } else { "one" }} #{number}"
+        line = "    2001-03-0{day}T09:00:00Z {words} {status}, {place} <{index.zero_pad(2)}@mx>\n"
+        if status == "5.1.1" { hard.push((day, line)) } else { hard.clear() }
+        if status == "2.0.0" { bounces.clear() } else { bounces.push((day, line)) }
+        hard.retain(((earlier, _)) => day - earlier <= 3)
+        bounces.retain(((earlier, _)) => day - earlier <= 3)
+        run = if rung < 2 { bounces } else { hard }
+        if status == "2.0.0" and rung > 0 {
+          moves.add("  {names[rung]} -> active: a delivery\n{line}")
+          rung = 0
+        } else if run.size > rung and rung < 4 {
+          kind = if rung < 2 { "bounces" } else { "hard bounces" }
+          why = if rung == 0 { "a {words}" } else { "{rung + 1} {kind} in a row within the window" }
+          moves.add("  {names[rung]} -> {names[rung + 1]}: {why}\n")
+          for (_, cited) in run.last_items(rung + 1) { moves.add(cited) }
+          rung += 1
+        }
+      }
+    }
+  }
+
+  if moves.is_empty() { return "" }
+  "{person.name}@x: active -> {names[rung]}, count {hard.size}\n{moves}\n"
+}
+
+test "the whole report matches a simple model, and separate runs end the same" (letters: Letters)
+    with scenarios {
+  var boxes: List<Text> = ["", ""]
+  for index, letter in letters {
+    entry = mail(index.zero_pad(2), letter.day, "{letter.to.name}@x", status_of(letter.kind))
+    boxes[if letter.is_in_second_box { 1 } else { 0 }].add(entry)
+  }
+
+  paragraphs = Person.all.map(person => model_paragraph(person, letters))
+  moved =
+    paragraphs.count(paragraph => not paragraph.is_empty()).with_noun("recipient", "recipients")
+  totals = "{letters.size.with_noun("message", "messages")} read, {moved} moved\n"
+  files = [("one", boxes[0].bytes), ("two", boxes[1].bytes)]
+  scenarios.run(main, autostart: false, files: files, () => {
+    expect run_command("update together one two --window 3d")
+      == CommandResult { stdout: paragraphs.join("") + totals }
+    for name in ["two", "one"] {
+      expect run_command("update apart {name} --window 3d").exit_code == 0
+    }
+
+    expect run_command("list apart") == run_command("list together")
+  })
+}
