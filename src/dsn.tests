@@ -296,3 +296,16 @@ test "a bad escape or words after the domain don't make a new recipient" {
     each(`a\x{EB@b`, `a\x{}@b`, `a\x{D800}@b`, `a\x{100000041}@b`, `a\x{1B}@b`, "a@b is gone")
   expect edited("rfc822; ann@example.com", "utf-8; {spelling}") == "no_address"
 }
+
+test "an outcome may be up to 24 hours ahead of the clock" {
+  date = "2 Mar 2026 10:00:05 +0100"
+  expect edited(date, "11 Mar 2026 00:00:00 +0000")
+    == "ann@example.com hard 5.1.1 2026-03-11T00:00:00Z"
+  expect edited(date, "11 Mar 2026 00:00:01 +0000") == "in_the_future"
+}
+
+test "a status part that can't be decoded or names nobody is damaged" {
+  content_type = "Content-Type: message/delivery-status"
+  expect edited(content_type, "{content_type}\nContent-Transfer-Encoding: rot13") == "damaged"
+  expect summary(report_of([])) == "damaged"
+}

@@ -1,7 +1,7 @@
 // These tests run the real main on a simulated machine.
 import server/scenarios {
-  CommandResult, check_all_or_nothing, check_concurrent, read_file, run_command, start_command,
-  write_file,
+  CommandResult, check_all_or_nothing, check_concurrent, main_host, read_file, run_command,
+  start_command, write_file,
 }
 
 // One mbox entry, dated on a day of March 2001.
@@ -322,5 +322,64 @@ test "the whole report matches a simple model, and separate runs end the same" (
     }
 
     expect run_command("list apart") == run_command("list together")
+  })
+}
+
+test "the window is 30 days unless it's set" with scenarios {
+  (time_of_day, standing) = each(("09:00:00", "backoff\t2"), ("09:00:01", "retry\t1"))
+  with_tool(() => {
+    second = mail("a2", 31, "ann@x", "5.1.1").replace("09:00:00", time_of_day)
+    write_file("month", mail("a1", 1, "ann@x", "5.1.1") + second)
+    _ = run_command("update states month")
+    expect run_command("list states").stdout == "ann@x\t{standing}\n"
+  })
+}
+
+test "a message with no id is cited by its position, which leaves out a folder's own data"
+    with scenarios {
+  folder_data = """
+    From MAILER-DAEMON Thu Mar  1 00:00:00 2001
+    Subject: DON'T DELETE THIS MESSAGE -- FOLDER INTERNAL DATA
+    X-IMAP: 0983404800 0000000002
+    Status: RO
+
+    This text is part of the internal format of your mail folder.
+
+
+    """
+  bare = mail("a1", 1, "ann@x", "").replace("Message-ID", "X-Id").replace("failed", "delayed")
+  with_tool(() => {
+    write_file("folder", folder_data + bare)
+    expect run_command("update states folder").stdout == """
+      ann@x: active -> retry, count 0
+        active -> retry: a soft bounce
+          2001-03-01T09:00:00Z soft bounce, folder #1
+
+      1 message read, 1 recipient moved
+
+      """
+  })
+}
+
+test "a first run that fails leaves no states, or all of them" with scenarios {
+  with_tool(() => check_all_or_nothing("update states bounces", reads: ["list states"]))
+}
+
+test "after a full disk, the next run reports the same changes" with scenarios {
+  with_tool(() => {
+    main_host().edit_disk((edit disk) => disk.free_bytes = 0)
+    failed_run = run_command("update states bounces successes")
+    expect (failed_run.exit_code, failed_run.stdout) == (3, first_report)
+    main_host().edit_disk((edit disk) => disk.free_bytes = 1 << 20)
+    expect run_command("update states bounces successes") == CommandResult { stdout: first_report }
+  })
+}
+
+test "saved states that are out of order or miscounted are refused" with scenarios {
+  (was, becomes) = each(("2001-03-08", "2001-03-16"), (`"count":3`, `"count":0`))
+  with_tool(() => {
+    _ = run_command("update states bounces")
+    write_file("states", (read_file("states") else panic("not saved")).replace(was, becomes))
+    expect run_command("list states").exit_code == 2
   })
 }

@@ -31,6 +31,10 @@ END
 expect_exit 0 "$PROGRAM" update states bounces
 expect_text out 'ann@example.com: active -> retry, count 1'
 
+# The states hold people's addresses.
+ls -l states > out
+expect_text out -rw-------
+
 expect_exit 2 "$PROGRAM" update states missing
 expect_text err 'no such file or folder'
 
