@@ -81,8 +81,6 @@ fn moves_from(steps: [Step], start: Size) -> List<Move> {
 
   var moves = List<Move>()
   for index in start..steps.size {
-    invariant tells_moves(moves, steps, start, index)
-
     from = state_before(steps, index)
     to = steps[index].state
     if from == to { continue }
@@ -150,6 +148,8 @@ pub fn History.record(edit self, events: [Event], window: Window) -> Change? {
   (timeline, kept) = merge(@steps, unseen)
   @steps.truncate(kept)
   advance(edit @steps, timeline, window)
+
+  // This is the replay that `is_update` speaks of, before its older steps are dropped.
   spec path = @steps
   prove is_replay((old self).steps, events, window, path, kept)
   moves = moves_from(@steps, kept)
@@ -162,13 +162,6 @@ pub fn History.record(edit self, events: [Event], window: Window) -> Change? {
 
   prove is_what_remains(path, @steps)
   prove is_count(@steps, @count, window)
-  change = if moves.is_empty() and @state() == before {
-    none
-  } else {
-    some(Change { before, after: @state(), count: @count, late, moves })
-  }
-
-  prove is_told(change, old self, events, self, Replay { path, kept })
-  proof is_update_by(old self, events, window, self, change, Replay { path, kept })
-  change
+  if moves.is_empty() and @state() == before { return none }
+  Change { before, after: @state(), count: @count, late, moves }
 }

@@ -1,18 +1,6 @@
 // Steps of the proofs. Nothing here has to be read to know what's proved.
 part of history
 
-proof fn is_update_by(
-  before: History,
-  events: [Event],
-  window: Window,
-  after: History,
-  change: Change?,
-  replay: Replay,
-) {
-  require is_update_with(before, events, window, after, change, replay)
-  claim is_update(before, events, window, after, change)
-}
-
 proof fn a_step_justifies_its_move(path: [Step], i: Int, move: Move, window: Window) {
   require steps_are_in_order(path), follows_ladder(path, i, window)
   require tells_step(move, path, i), move.from != move.to
@@ -26,11 +14,6 @@ proof fn nothing_moves_between_turning_points(path: [Step], start: Int, end: Int
   }
 }
 
-proof fn the_last_step_remains(path: [Step], steps: [Step]) {
-  require is_what_remains(path, steps)
-  claim steps[steps.size - 1] == path[path.size - 1]
-}
-
 proof fn a_late_report_comes_first(
   before: [Step],
   events: [Event],
@@ -42,29 +25,12 @@ proof fn a_late_report_comes_first(
     steps_are_in_order(before),
     kept < before.size
   claim events.has(path[kept].event), is_late(before, path[kept].event)
-
-  prove has_step(path, before[before.size - 1].event)
-}
-
-proof fn a_kept_step_follows_the_ladder(before: [Step], path: [Step], i: Int, window: Window) {
-  require follows_ladder(before, i, window),
-    i < path.size,
-    every k in 0..i + 1 { path[k] == before[k] }
-  claim follows_ladder(path, i, window)
 }
 
 proof fn a_remaining_step_follows_the_ladder(path: [Step], steps: [Step], i: Int, window: Window) {
   require is_what_remains(path, steps), 0 <= i < steps.size
   require follows_ladder(path, path.size - steps.size + i, window)
   claim follows_ladder(steps, i, window)
-
-  at = path.size - steps.size + i
-  prove every k in path.size - steps.size..path.size {
-    path[k] == steps[k - (path.size - steps.size)]
-  }
-
-  prove is_hard_run(steps, i, 3, window) == is_hard_run(path, at, 3, window)
-  prove is_hard_run(steps, i, 4, window) == is_hard_run(path, at, 4, window)
 }
 
 proof fn a_replay_forgets_nothing(
@@ -77,20 +43,11 @@ proof fn a_replay_forgets_nothing(
 ) {
   require is_replay(before, events, window, path, kept), steps_are_in_order(before)
   claim if accounts_for(before, event) { accounts_for(path, event) }
-
-  if before.size > 0 and before[0].event.attempt.outcome == :delivered {
-    prove has_step(path, before[0].event)
-    prove path[0].event == before[0].event
-  }
 }
 
 proof fn what_remains_accounts_for(path: [Step], steps: [Step], event: Event) {
   require is_what_remains(path, steps), steps_are_in_order(path)
   claim if accounts_for(path, event) { accounts_for(steps, event) }
-
-  prove every k in path.size - steps.size..path.size {
-    path[k] == steps[k - (path.size - steps.size)]
-  }
 }
 
 spec fn place_of(steps: [Step], event: Event) -> Int {
@@ -110,10 +67,7 @@ proof fn the_same_reports_line_up(one: [Step], other: [Step], n: Int) {
 
   if n > 0 {
     the_same_reports_line_up(one, other, n - 1)
-    prove if one.size > 0 { accounts_for(other, one[0].event) }
-    prove if other.size > 0 { accounts_for(one, other[0].event) }
     prove if n <= one.size { accounts_for(other, one[n - 1].event) }
-    prove if n <= other.size { accounts_for(one, other[n - 1].event) }
   }
 }
 
@@ -128,8 +82,6 @@ proof fn the_same_steps_lead_to_the_same_state(one: [Step], other: [Step], n: In
 
   if n > 0 {
     the_same_steps_lead_to_the_same_state(one, other, n - 1, window)
-    prove is_hard_run(one, n - 1, 3, window) == is_hard_run(other, n - 1, 3, window)
-    prove is_hard_run(one, n - 1, 4, window) == is_hard_run(other, n - 1, 4, window)
   }
 }
 
@@ -150,7 +102,6 @@ proof fn a_hard_run_climbs(steps: [Step], last: Int, n: Int, window: Window) {
   claim Int(steps[last].state) >= n
 
   if n > 1 { a_hard_run_climbs(steps, last - 1, n - 1, window) }
-  prove follows_ladder(steps, last, window)
 }
 
 proof fn bounces_never_lead_down(steps: [Step], start: Int, end: Int, window: Window) {

@@ -93,7 +93,6 @@ pub proof fn no_change_is_silent(
     }
   } by {
     nothing_moves_between_turning_points(replay.path, replay.kept, replay.path.size)
-    the_last_step_remains(replay.path, after.steps)
     if replay.kept < before.steps.size {
       a_late_report_comes_first(before.steps, events, window, replay.path, replay.kept)
     }
@@ -123,9 +122,7 @@ pub proof fn a_run_adds_its_mail(
       is_history_of(after, mail + events, window)
     }
   } by {
-    prove every i in 0..replay.kept { follows_ladder(replay.path, i, window) } by {
-      a_kept_step_follows_the_ladder(before.steps, replay.path, i, window)
-    }
+    prove every i in 0..replay.kept { follows_ladder(replay.path, i, window) }
 
     prove every i in 0..after.steps.size { follows_ladder(after.steps, i, window) } by {
       a_remaining_step_follows_the_ladder(replay.path, after.steps, i, window)
@@ -155,12 +152,8 @@ pub proof fn order_makes_no_difference(
 
   claim one.state() == other.state(), one.count == other.count
 
-  prove every step in one.steps { accounts_for(other.steps, step.event) }
-  prove every step in other.steps { accounts_for(one.steps, step.event) }
-
   the_same_reports_line_up(one.steps, other.steps, one.steps.size + other.steps.size)
   the_same_steps_lead_to_the_same_state(one.steps, other.steps, one.steps.size, window)
-  prove is_count(other.steps, one.count, window)
 }
 
 // Whether `run` is some of the mail, oldest first, that fits in the window, and nothing but hard
@@ -189,11 +182,6 @@ pub proof fn a_dead_address_is_stopped(
   claim if run.size >= 4 { history.state() == :quarantined }
 
   steps = history.steps
-  prove every bounce in run { accounts_for(steps, bounce) }
-  prove every bounce in run {
-    any step in steps { step.event.key() == bounce.key() }
-  }
-
   (first, last) = (place_of(steps, run[0]), place_of(steps, run[run.size - 1]))
   reports_take_up_room(steps, run, run.size - 1)
   prove every i in first..steps.size { steps[i].event.attempt.outcome == :hard }
@@ -257,7 +245,4 @@ pub proof fn a_live_address_is_not_stopped(history: History, mail: [Event], wind
   } by {
     no_soft_bounce_is_inside_a_run(steps, event, arrival, n, window)
   }
-
-  prove every bounce in run { mail.has(bounce) and bounce.attempt.outcome == :hard }
-  prove is_within(run[0], run[n - 1], window)
 }
