@@ -1,6 +1,18 @@
 // What an operator can rely on, in terms of the reports that were fed in and not of the steps.
 part of history
 
+// The code and the claims both order reports by their keys, so this says what a key has to do.
+pub proof fn keys_tell_reports_apart(one: Event, other: Event) {
+  claim (one.key() == other.key())
+    == (one.attempt == other.attempt and one.message.id == other.message.id)
+  claim if one.attempt.at < other.attempt.at { one.key() < other.key() }
+  claim if one.attempt.at == other.attempt.at
+      and (one.attempt.outcome, other.attempt.outcome) is (:hard, :soft | :delivered)
+        | (:soft, :delivered) {
+    one.key() < other.key()
+  }
+}
+
 // Nobody is held back if their latest report is a delivery, even if a bounce has the same time.
 pub proof fn a_delivery_releases(
   before: History,
