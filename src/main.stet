@@ -93,6 +93,7 @@ fn print_report(changes: [(Text, Change)], mail: Batch) {
 }
 
 fn save_states(file: cli.File, as_read: file_changes.Snapshot, recipients: Roster) {
+  claim never uses files except [file_changes.Snapshot.replace_if_unchanged]
   claim if succeeds { file_changes.Snapshot.replace_if_unchanged returned _ }
   claim before file_changes.Snapshot.replace_if_unchanged(_, _, bytes, _) {
     bytes == recipients.encode()
