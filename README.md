@@ -56,23 +56,53 @@ days unless you set it. Name the mailboxes in any order, and feed the same ones 
 Reports aren't authenticated, so anyone who can put mail in these mailboxes can move a recipient.
 
 ## What's proved, and what's tested
-Proved, of every step in a recipient's history:
-- It goes at most one state up, and a bounce never goes down.
-- A soft bounce never takes anyone past backoff.
-- A delivery leads to active, and the count is zero while it's the latest step.
-- It leads from backoff to suspended exactly when it ends 3 hard bounces in a row within the window
-  of the run that took it, and from there to quarantined exactly when it ends 4.
-- Steps are in time order, and no two have the same time, outcome and Message-ID.
+The proofs start from each recipient's outcome and time, once those have been found in a message,
+and end at the moves and states that are handed over to be worded and saved. They're about runs that
+finish, so they don't rule out a panic. src/history_promises.stet states the main ones.
+
+**Proved of each run,** whatever windows the earlier runs used:
+- The run is on the mail and the states that were read, with the window that was asked for. Each
+  recipient gets their own reports, and nobody else changes or is reported.
+- Each report becomes a step, unless it's a copy of one or is older than the latest delivery. No
+  step is made up, and none is dropped unless it's older than that delivery. Steps are in time
+  order, and feeding the same reports again changes nothing.
+- The steps before a recipient's first new report stay as they were. Each step from there on leads
+  to just the state that the table above gives, for this run's window. So it goes at most one state
+  up, a bounce never goes down, and a soft bounce never takes anyone past backoff.
+- If a recipient has a new report, their count is then the one described above.
+- If a recipient's latest report is a delivery in this run's mail, they end up active with a count
+  of zero.
+- Each of those steps that changes the state is reported as a move, in order, and no other is. A
+  move cites just the reports of the run of bounces, or the delivery, that caused it. Anyone who
+  ends up in another state is reported, with a move or with the reports that came late.
+- Every reported recipient and every skipped message is printed. The states are only saved after
+  that has succeeded, they're the ones that the run led to, and only that save writes a file.
+
+**Proved of any number of runs** that start with no states and all use the same window:
+- The order of the reports, how they're split into runs, and copies of them make no difference to
+  anyone's state or count.
+- An address with 3 hard bounces within the window, and nothing but hard bounces since the first of
+  them, is suspended or quarantined. With 4, it's quarantined.
+- Nobody is suspended without 3 different hard bounces within the window, with no soft bounce among
+  them and no delivery since the first. Quarantine takes 4.
+
+These take it that each run reads back the states that the one before saved, which is only tested.
 
 It's also proved that only the action "failed" with a status of class 5 is taken for a hard bounce,
-and that the states are only saved after the report has been printed without an error.
+and that what's found in a message is filed under its own address.
 
-Checked each time the states are read: the rules above for steps, apart from the one on runs of hard
-bounces. A file that breaks them is refused.
+**Checked each time the states are read:** steps are in order and none is repeated, a delivery leads
+to active, a bounce goes at most one state up and a soft one not past backoff, and the count is zero
+exactly when the latest step isn't a hard bounce. A file that breaks these is refused. Windows
+aren't saved, so they aren't checked.
 
-Only tested: finding the recipient, action, status and time in a message; that every report gets
-into the right history, with the same result in any order or batches (against a simple model); when
-retry and backoff are reached; the count's value after a hard bounce; what the report and the list
-say; and that crashes, disk failures and simultaneous runs leave the old states or the new ones.
+**Only tested:**
+- Splitting a mailbox into messages and numbering them, and finding the recipient, action, status,
+  time and Message-ID in each. That includes folded fields, comments, a Diagnostic-Code of several
+  lines, an attached returned message and reports that are cut short. The reports in samples/ are
+  hand-written in the shapes that five servers use, and weren't captured from real ones.
+- The wording of the report, which is compared in full with a simple model's, and of the list.
+- The command line, the default window and the exit codes.
+- That crashes, disk failures and simultaneous runs leave the old states or the new ones.
 
 A run holds all the states in memory. 1.2 million reports on 200,000 recipients took 16 s and 1 GB.
