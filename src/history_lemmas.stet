@@ -65,10 +65,7 @@ proof fn the_same_reports_line_up(one: [Step], other: [Step], n: Int) {
       and (i >= one.size or one[i].event.key() == other[i].event.key())
   }
 
-  if n > 0 {
-    the_same_reports_line_up(one, other, n - 1)
-    prove if n <= one.size { accounts_for(other, one[n - 1].event) }
-  }
+  if n > 0 { the_same_reports_line_up(one, other, n - 1) }
 }
 
 proof fn the_same_steps_lead_to_the_same_state(one: [Step], other: [Step], n: Int, window: Window) {
