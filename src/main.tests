@@ -383,3 +383,24 @@ test "saved states that are out of order or miscounted are refused" with scenari
     expect run_command("list states").exit_code == 2
   })
 }
+
+test "a report with no boundary counts once, even if it's first read half written" with scenarios {
+  start = """
+    From MAILER-DAEMON Thu Mar  1 00:00:00 2001
+    Date: 2 Mar 2001 09:00:00 +0000
+    Message-ID: <a1@mx>
+    Content-Type: message/delivery-status
+
+    Final-Recipient: rfc822; ann@x
+    Action: failed
+    Status: 5.1.1
+
+    """
+  with_tool(() => {
+    write_file("growing", start)
+    _ = run_command("update states growing")
+    write_file("growing", "{start}Last-Attempt-Date: 2 Mar 2001 08:59:00 +0000\n\n")
+    _ = run_command("update states growing")
+    expect run_command("list states").stdout == "ann@x\tretry\t1\n"
+  })
+}
