@@ -404,3 +404,28 @@ test "a report with no boundary counts once, even if it's first read half writte
     expect run_command("list states").stdout == "ann@x\tretry\t1\n"
   })
 }
+
+test "reading a mailbox at every byte of its growth is like reading it once" with scenarios {
+  (address, outcome) =
+    ("Final-Recipient: rfc822; ann@x.example\n", "Action: failed\nStatus: 5.1.1\n")
+  dated = "Last-Attempt-Date: 1 Mar 2001 08:59:00 +0100\n"
+  fields = each(address + outcome + dated, dated + outcome + address)
+  var body = "Content-Type: message/delivery-status\n\n{fields}\n{fields.replace("ann", "bob")}"
+  for depth in 0..each(0..3) {
+    body = "Content-Type: multipart/mixed; boundary=B{depth}\n\n--B{depth}\n{body}\n--B{depth}--\n"
+  }
+
+  line_end = each("\n", "\r\n")
+  separator = "From MAILER-DAEMON Thu Mar  1 00:00:00 2001{line_end}"
+  whole = separator + "Date: 2 Mar 2001 09:00 GMT\n{body}\n".replace("\n", line_end)
+  with_tool(() => {
+    var names = ""
+    for size in separator.size..=whole.size {
+      write_file("m{size}", whole[..size])
+      names.add(" m{size}")
+    }
+
+    _ = run_command("update states{names}")
+    expect run_command("list states").stdout == "ann@x.example\tretry\t1\nbob@x.example\tretry\t1\n"
+  })
+}
