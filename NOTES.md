@@ -40,6 +40,8 @@
   fields after those are still that recipient's, unless they name another or repeat a field.
 - Recipients with no blank line between them are skipped as damaged, since either could own an
   outcome.
+- A report with no MIME boundaries is skipped as cut short while it's the last in its mailbox and no
+  empty line follows it.
 - The time is the Last-Attempt-Date, or else the report's Date, or else the Arrival-Date. An unknown
   zone is UTC. An outcome with no time, or one that's over 24 hours ahead of the clock, is skipped.
 - Two reports on a recipient are the same if they have the same time, outcome and Message-ID (or

@@ -46,14 +46,30 @@ fn Batch.add(edit self, report: dsn.Report, mailbox: Str, number: Int) {
   }
 }
 
+// A mailbox's file, with the size and the last bytes of what has been read from it.
+type Source { file: io.Reader, size: Int = 0, tail: List<u8> = [] }
+
+fn Source.next(edit self) -> List<u8>? {
+  chunk = try @file.next()
+  @size += chunk.size
+  @tail = copy (@tail + chunk.last_items(3)).last_items(3)
+  chunk
+}
+
+// Whether the file stops at `offset`, without the empty line that closes an entry.
+fn Source.breaks_off_at(self, offset: Size) -> Bool {
+  offset == @size and not (@tail.ends_with("\n\n") or @tail.ends_with("\n\r\n"))
+}
+
 // `name` is how the report will refer to the mailbox.
 pub fn Batch.read_mailbox(edit self, path: Path, name: Str, now: Moment) {
-  var file = io.reader(path), messages = mbox.Reader.new(), number = 0
+  var source = Source { file: io.reader(path) }, messages = mbox.Reader.new(), number = 0
   messages.max_message_bytes = system.no_limit
-  while messages.next(() => file.next()) is some(message) {
+  while messages.next(() => source.next()) is some(message) {
     if message.is_folder_data() { continue }
     number += 1
-    @add(dsn.read(message.bytes, now), name, number)
+    is_unfinished = source.breaks_off_at(messages.offset())
+    @add(dsn.read(message.bytes, now, is_unfinished), name, number)
   }
 }
 

@@ -146,7 +146,7 @@ fn status_part(part: mime.Part) -> read mime.Part? {
   none
 }
 
-fn field_groups(message: mime.Part, flaws: [mime.RecoverableError]) -> List<mime.Headers> {
+fn field_groups(message: mime.Part, is_cut_short: Bool) -> List<mime.Headers> {
   part = status_part(message) else {
     report_type = message.headers.param_lossy("content-type", "report-type") else ""
     if report_type.lower_ascii().ends_with("delivery-status") { fail Problem.damaged }
@@ -154,7 +154,7 @@ fn field_groups(message: mime.Part, flaws: [mime.RecoverableError]) -> List<mime
   }
 
   // A report that's still being written could read differently next time, and so count twice.
-  if flaws.has(:missing_final_boundary) and part.end == message.end { fail Problem.damaged }
+  if is_cut_short and part.end == message.end { fail Problem.damaged }
   groups = status_fields.groups(part.decoded_body_strict() catch _ { fail Problem.damaged })
   if not groups.any(is_about_a_recipient) { fail Problem.damaged }
   groups
@@ -167,11 +167,19 @@ fn one_for_each_address(take findings: List<Finding>) -> List<Finding> {
   findings
 }
 
-pub fn read(bytes: [u8], now: Moment) -> Report {
+// `is_unfinished` is whether the mailbox stops in the middle of this message's entry. That's the
+// only sign of a missing end in a message that has no boundaries.
+pub fn read(bytes: [u8], now: Moment, is_unfinished: Bool = false) -> Report {
   (message, flaws) = mime.parse(bytes, mime.Limits {})
+  is_cut_short = if message.is_multipart {
+    flaws.has(:missing_final_boundary)
+  } else {
+    is_unfinished
+  }
+
   id_field = message.headers.get("message-id") else []
   message_id = mime.parse_message_ids(id_field).first() else id_field.utf8_lossy()
-  groups = field_groups(message, flaws) catch problem {
+  groups = field_groups(message, is_cut_short) catch problem {
     return Report { message_id, findings: [], problems: [problem] }
   }
 

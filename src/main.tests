@@ -429,3 +429,22 @@ test "reading a mailbox at every byte of its growth is like reading it once" wit
     expect run_command("list states").stdout == "ann@x.example\tretry\t1\nbob@x.example\tretry\t1\n"
   })
 }
+
+test "only the last entry of a mailbox has to end in an empty line" with scenarios {
+  entry = """
+    From MAILER-DAEMON Thu Mar  1 00:00:00 2001
+    Date: 2 Mar 2001 09:00:00 +0000
+    Content-Type: message/delivery-status
+
+    Final-Recipient: rfc822; ann@x
+    Action: delayed
+
+    """
+  with_tool(() => {
+    write_file("open", entry + entry.replace("ann", "bob"))
+    run = run_command("update states open")
+    expect run.exit_code == 1
+    expect run.stdout.contains("skipped open #2: the report is damaged or cut short\n")
+    expect run_command("list states").stdout == "ann@x\tretry\t0\n"
+  })
+}

@@ -26,6 +26,7 @@ Content-Type: message/delivery-status
 Final-Recipient: rfc822; ann@example.com
 Action: failed
 Status: 5.1.1
+
 END
 
 expect_exit 0 "$PROGRAM" update states bounces
