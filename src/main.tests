@@ -448,3 +448,13 @@ test "only the last entry of a mailbox has to end in an empty line" with scenari
     expect run_command("list states").stdout == "ann@x\tretry\t0\n"
   })
 }
+
+test "a long Message-ID isn't saved in full for each recipient" with scenarios {
+  others = List.filled_by(49, i => "\nFinal-Recipient: u{i}@x\nAction: delayed\n").join("")
+  entry = mail("a".repeat(20_000), 1, "ann@x", "5.1.1").replace("5.1.1\n", "5.1.1\n{others}")
+  with_tool(() => {
+    write_file("long", entry)
+    expect run_command("update states long").stdout.ends_with("50 recipients moved\n")
+    expect (read_file("states") else panic("not saved")).size < 100_000
+  })
+}
