@@ -17,8 +17,13 @@ pub table Problem | message: Str {
 // `status` is a code such as 5.1.1, or empty if the report has none.
 pub data Finding { address: Text, attempt: Attempt, status: Text }
 
+// An id is kept for every recipient in its report, so it's limited to RFC 5322's longest line.
+const max_id_bytes = 998
+
+pub type MessageId = Text where it.size <= max_id_bytes
+
 // `findings` has at most one entry for each address.
-pub data Report { message_id: Text, findings: List<Finding>, problems: List<Problem> }
+pub data Report { message_id: MessageId, findings: List<Finding>, problems: List<Problem> }
 
 // Allows for a server whose clock or time zone is wrong. With no limit, one delivery that's dated
 // years ahead would hide every bounce until then.
