@@ -47,6 +47,7 @@
 - Two reports on a recipient are the same if they have the same time, outcome and Message-ID (or
   none), whichever mailbox they're in.
 - A message is cited by its mailbox, its position there when it was first read, and its Message-ID.
+  Only the first 998 bytes of an id are kept and compared.
 - A recipient who moves and comes back within one run is reported too. Skipped messages are listed
   every time that they're read.
 - The report is printed before the states are saved, so after a failure it may be printed again.

@@ -115,6 +115,12 @@ fn time_in(fields: mime.Headers, name: Str) -> Moment? {
   parsed.moment()
 }
 
+fn id_in(headers: mime.Headers) -> MessageId {
+  field = headers.get("message-id") else []
+  id = mime.parse_message_ids(field).first() else field.utf8_lossy()
+  id.first_bytes(max_id_bytes)
+}
+
 const once_for_each_recipient: List<Text> = ["final-recipient", "original-recipient", "action"]
 
 fn read_recipient(fields: mime.Headers, report_time: Moment?) -> Finding {
@@ -182,8 +188,7 @@ pub fn read(bytes: [u8], now: Moment, is_unfinished: Bool = false) -> Report {
     is_unfinished
   }
 
-  id_field = message.headers.get("message-id") else []
-  message_id = mime.parse_message_ids(id_field).first() else id_field.utf8_lossy()
+  message_id = id_in(message.headers)
   groups = field_groups(message, is_cut_short) catch problem {
     return Report { message_id, findings: [], problems: [problem] }
   }
