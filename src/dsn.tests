@@ -309,3 +309,12 @@ test "a status part that can't be decoded or names nobody is damaged" {
   expect edited(content_type, "{content_type}\nContent-Transfer-Encoding: rot13") == "damaged"
   expect summary(report_of([])) == "damaged"
 }
+
+test "a garbled or second status can still contradict the outcome" {
+  fields = each(
+    "Action: delivered\nStatus: 5.1.1;",
+    "Action: relayed\nStatus: 550",
+    "Diagnostic-Code: smtp; 452 The store said\nStatus: 5.0.0\nAction: failed\nStatus: 4.2.2",
+  )
+  expect edited("Action: failed\nStatus: 5.1.1", fields) == "no_outcome"
+}
