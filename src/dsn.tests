@@ -318,3 +318,15 @@ test "a garbled or second status can still contradict the outcome" {
   )
   expect edited("Action: failed\nStatus: 5.1.1", fields) == "no_outcome"
 }
+
+test "a hard bounce or a delivery is only found if every status says so" {
+  action = each("failed", "delivered", "relayed", "expanded")
+  classes = [each("2", "4", "5"), each("2", "4", "5")][..each(1, 2)]
+  ending = each(".1.1", ".1", "50", ".1.1;")
+  statuses = classes.map(class => "\nStatus: {class}{ending}").join("")
+  found = read(report_of(["Final-Recipient: ann@x\nAction: {action}{statuses}"]), now).findings
+  outcome = found.first()?.attempt.outcome
+  expect (outcome == :delivered) == (action != "failed" and classes.all(class => class == "2"))
+  expect (outcome == :hard)
+    == (action == "failed" and classes.all(class => class == "5") and ending == ".1.1")
+}
