@@ -33,6 +33,8 @@
 - Time alone moves nobody down. A delivery releases even a quarantined recipient.
 - The actions "delivered", "relayed" and "expanded" are all deliveries. Read receipts, bounces in
   free text and reports that are attached to another message are skipped.
+- A recipient is skipped if any Status that begins with a digit, even a garbled or a second one,
+  would give another outcome.
 - The recipient is the Original-Recipient if that's usable, and otherwise the Final-Recipient. ASCII
   letters are put in lower case, and a utf-8 address's escapes, such as `\x{EB}`, are decoded. A
   message that names an address twice counts once, as its mildest outcome.

@@ -43,6 +43,13 @@ claim every action: Str, class: u8? {
   (outcome_of(action, class) == :hard) == (action == "failed" and class == '5')
 }
 
+// Only a success ever releases one.
+claim every action: Str, class: u8? {
+  if outcome_of(action, class) == :delivered {
+    action is "delivered" | "relayed" | "expanded" and class is none | some('2')
+  }
+}
+
 // Puts a space in place of each comment. Comments nest, and a backslash in one quotes a character.
 fn without_comments(value: Str) -> Text {
   var kept = "", depth = 0, is_quoted = false
@@ -62,19 +69,30 @@ fn without_comments(value: Str) -> Text {
   kept
 }
 
-// A field's first word that isn't in a comment, in lower case.
-fn first_word(fields: mime.Headers, name: Str) -> Text {
-  value = without_comments((fields.get(name) else return "").utf8_lossy())
-  (value.words().first() else "").lower_ascii()
+// A value's first word that isn't in a comment, in lower case.
+fn first_word(value: [u8]) -> Text {
+  (without_comments(value.utf8_lossy()).words().first() else "").lower_ascii()
 }
 
 fn status_in(fields: mime.Headers) -> Text {
-  code = first_word(fields, "status")
+  code = first_word(fields.get("status") else [])
   numbers = code.split('.').list()
   is_code = numbers.size == 3
     and numbers[0].size == 1
     and numbers.all(number => number.parse_digits(10) is not none)
   if is_code { code } else { "" }
+}
+
+// A status that's garbled or repeated can't decide the outcome, but it can still contradict it.
+fn outcome_in(fields: mime.Headers) -> Outcome? {
+  action = first_word(fields.get("action") else [])
+  outcome = try outcome_of(action, status_in(fields).bytes.first())
+  for value in fields.get_all("status") {
+    class = first_word(value).bytes.first() else continue
+    if class.is_digit() and outcome_of(action, class) != outcome { return none }
+  }
+
+  outcome
 }
 
 // Decodes RFC 6533's escapes, as in zo\x{EB}, which are how an address is written in 7-bit mail.
@@ -131,11 +149,9 @@ fn read_recipient(fields: mime.Headers, report_time: Moment?) -> Finding {
   address = address_in(fields, "original-recipient")
     else address_in(fields, "final-recipient")
     else fail Problem.no_address
-  status = status_in(fields)
-  outcome =
-    outcome_of(first_word(fields, "action"), status.bytes.first()) else fail Problem.no_outcome
+  outcome = outcome_in(fields) else fail Problem.no_outcome
   at = time_in(fields, "last-attempt-date") else report_time else fail Problem.no_time
-  Finding { address, attempt: Attempt { at, outcome }, status }
+  Finding { address, attempt: Attempt { at, outcome }, status: status_in(fields) }
 }
 
 fn is_about_a_recipient(fields: mime.Headers) -> Bool {
