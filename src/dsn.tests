@@ -330,3 +330,12 @@ test "a hard bounce or a delivery is only found if every status says so" {
   expect (outcome == :hard)
     == (action == "failed" and classes.all(class => class == "5") and ending == ".1.1")
 }
+
+// What's read if ann's mail was forwarded, and this is the Original-Recipient.
+fn forwarded_from(original: Str) -> Text {
+  edited("rfc822; ann@example.com", "rfc822; home@else.example\nOriginal-Recipient: {original}")
+}
+
+test "a semicolon in a comment doesn't put a bounce on the forwarding address" {
+  expect forwarded_from("rfc822 (see; also); ann@example.com") == ann_bounced
+}
