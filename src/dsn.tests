@@ -339,3 +339,21 @@ fn forwarded_from(original: Str) -> Text {
 test "a semicolon in a comment doesn't put a bounce on the forwarding address" {
   expect forwarded_from("rfc822 (see; also); ann@example.com") == ann_bounced
 }
+
+const comment_chars = "a;:@<>,.\"()\\[] "
+
+test "nothing in a comment changes an address" (picks: List<u8>, place: u8) {
+  inside = picks.map(pick => {
+    c = Char(comment_chars[Int(pick) % comment_chars.size])
+    if c is '(' | ')' | '\\' { "\\{c}" } else { "{c}" }
+  })
+
+  var words: List<Text> = ["rfc822", ";", "ann", "@", "example.com"]
+  words.insert(Int(place) % 6, "({inside.join("")})")
+  expect forwarded_from(words.join("")) == ann_bounced
+}
+
+test "parentheses in a quoted name aren't a comment" {
+  user = each(`"a(b)c"`, `"a(b"`, `"a\"(b;"`)
+  expect forwarded_from("rfc822; {user}@x (y)") == "{user}@x hard 5.1.1 2026-03-02T09:00:05Z"
+}
