@@ -50,19 +50,23 @@ claim every action: Str, class: u8? {
   }
 }
 
-// Puts a space in place of each comment. Comments nest, and a backslash in one quotes a character.
+// Puts a space in place of each comment. Comments nest, and don't begin in a quoted string. In
+// both, a backslash escapes a character.
 fn without_comments(value: Str) -> Text {
-  var kept = "", depth = 0, is_quoted = false
+  var kept = "", depth = 0, is_in_quotes = false, is_escaped = false
   for c in value.chars {
+    was_in_comment = depth > 0
     match c {
-      _ if is_quoted => is_quoted = false
-      '\\' if depth > 0 => is_quoted = true
-      '(' => {
-        depth += 1
-        kept.push(' ')
-      }
+      _ if is_escaped => is_escaped = false
+      '\\' if depth > 0 or is_in_quotes => is_escaped = true
+      '"' if depth == 0 => is_in_quotes = not is_in_quotes
+      '(' if not is_in_quotes => depth += 1
       ')' if depth > 0 => depth -= 1
-      else => if depth == 0 { kept.push_char(c) }
+      else => {}
+    }
+
+    if not was_in_comment {
+      kept.push_char(if depth > 0 { ' ' } else { c })
     }
   }
 
@@ -110,9 +114,9 @@ fn unescaped(address: Str) -> Text? {
 
 // Reads a field such as "rfc822; <Ann@example.com>".
 fn address_in(fields: mime.Headers, name: Str) -> Text? {
-  value = try fields.get(name)
-  (before, after) = (try value.utf8()).cut(';')
-  written: Text = match (without_comments(before).trim().lower_ascii()[..], after) {
+  value = without_comments(try (try fields.get(name)).utf8())
+  (before, after) = value.cut(';')
+  written: Text = match (before.trim().lower_ascii()[..], after) {
     (_, none) => before
     ("rfc822", some(address)) => address
     ("utf-8", some(address)) => try unescaped(address)
