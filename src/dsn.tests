@@ -357,3 +357,8 @@ test "parentheses in a quoted name aren't a comment" {
   user = each(`"a(b)c"`, `"a(b"`, `"a\"(b;"`)
   expect forwarded_from("rfc822; {user}@x (y)") == "{user}@x hard 5.1.1 2026-03-02T09:00:05Z"
 }
+
+test "a stray line that names someone else doesn't give them the bounce" {
+  expect edited("rfc822; ann@example.com", "rfc822; ann@example.com\n<bob@x> is unknown")
+    == "no_address"
+}
