@@ -362,3 +362,18 @@ test "a stray line that names someone else doesn't give them the bounce" {
   expect edited("rfc822; ann@example.com", "rfc822; ann@example.com\n<bob@x> is unknown")
     == "no_address"
 }
+
+test "a field that writes two addresses is only used if they're the same" {
+  other = each("ann@x", "bob@x")
+  first = each("ann@x", "<ann@x>", `"Ann@x"`)
+  between = each("", " ", "\n", " or ")
+  field = "rfc822; {first}{between}<{other}>{each("", " is unknown")}"
+  expect edited("rfc822; ann@example.com", field)
+    == if other == "ann@x" { "ann@x hard 5.1.1 2026-03-02T09:00:05Z" } else { "no_address" }
+}
+
+test "a name, a route or words around one address leave it usable" {
+  spelling =
+    each("Ann Lee <ann@example.com>", "<@a,@b:ann@example.com>", "<ann@example.com>... Unknown")
+  expect forwarded_from("rfc822; {spelling}") == ann_bounced
+}
