@@ -112,6 +112,14 @@ fn unescaped(address: Str) -> Text? {
   text + rest
 }
 
+const around_an_address = ascii_set(" \t<>:\"")
+
+// mime would take all but the last for a person's name. A route, as in <@relay:ann@x>, isn't one.
+fn names_several_addresses(written: Str) -> Bool {
+  words = written.split_in(around_an_address).filter(word => word.has('@') and word[0] != '@')
+  words.any(word => not word.equals_no_case_ascii(words[0]))
+}
+
 // Reads a field such as "rfc822; <Ann@example.com>".
 fn address_in(fields: mime.Headers, name: Str) -> Text? {
   value = without_comments(try (try fields.get(name)).utf8())
@@ -123,6 +131,7 @@ fn address_in(fields: mime.Headers, name: Str) -> Text? {
     else => return none
   }
 
+  if names_several_addresses(written) { return none }
   mailboxes = mime.parse_mailboxes_strict(written) catch _ { return none }
   [mailbox] = mailboxes else return none
   (user, some(domain)) = mailbox.address.cut_last('@') else return none
