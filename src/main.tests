@@ -458,3 +458,12 @@ test "a long Message-ID isn't saved in full for each recipient" with scenarios {
     expect (read_file("states") else panic("not saved")).size < 100_000
   })
 }
+
+test "a delivery releases an address whose bounce was reported in xtext" with scenarios {
+  bounce = mail("a1", 1, "ann+news@x\nOriginal-Recipient: rfc822; ann+2Bnews@x", "5.1.1")
+  with_tool(() => {
+    write_file("plus", bounce + mail("a2", 2, "ann+news@x", "2.0.0"))
+    _ = run_command("update states plus")
+    expect run_command("list states").stdout == "ann+news@x\tactive\t0\n"
+  })
+}
