@@ -377,3 +377,15 @@ test "a name, a route or words around one address leave it usable" {
     each("Ann Lee <ann@example.com>", "<@a,@b:ann@example.com>", "<ann@example.com>... Unknown")
   expect forwarded_from("rfc822; {spelling}") == ann_bounced
 }
+
+const user_chars = "a2b+=%-"
+
+test "an Original-Recipient is read as xtext just when that gives the final one" (picks: List<u8>) {
+  chars = picks.map(pick => user_chars[Int(pick) % user_chars.size])
+  plain = "u{chars.map(c => "{Char(c)}").join("")}@x"
+  xtext = plain.replace("+", "+2B").replace("=", "+3D")
+  for (original, final) in [(xtext, plain), (plain, plain), (plain, "home@else.example")] {
+    fields = "Original-Recipient: rfc822; {original}\nFinal-Recipient: rfc822; {final}"
+    expect summary(report_of(["{fields}\nAction: delayed"])) == "{plain} soft  2026-03-02T09:00:00Z"
+  }
+}
