@@ -38,6 +38,8 @@
 - The recipient is the Original-Recipient if that's usable, and otherwise the Final-Recipient. ASCII
   letters are put in lower case, and a utf-8 address's escapes, such as `\x{EB}`, are decoded. A
   message that names an address twice counts once, as its mildest outcome.
+- A field that names different addresses isn't usable. An Original-Recipient in xtext, such as
+  ann+2Bnews@x, is decoded if that gives the Final-Recipient, and is otherwise taken as written.
 - A Diagnostic-Code may have blank or unindented lines, and any field may have a line of spaces. The
   fields after those are still that recipient's, unless they name another or repeat a field.
 - Recipients with no blank line between them are skipped as damaged, since either could own an

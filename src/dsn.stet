@@ -140,6 +140,19 @@ fn address_in(fields: mime.Headers, name: Str) -> Text? {
   mailbox.address.lower_ascii()
 }
 
+// Whether `written` is `address` in SMTP's xtext (RFC 3461), which has +2B for a plus sign.
+fn is_xtext_of(written: Str, address: Str) -> Bool {
+  decoded = written.replace("%", "%25").replace("+", "%").percent_decode() else return false
+  decoded.equals_no_case_ascii(address)
+}
+
+// The original recipient is the one on the list. The final one may be where it forwards to.
+fn recipient_in(fields: mime.Headers) -> Text? {
+  final = address_in(fields, "final-recipient")
+  original = address_in(fields, "original-recipient") else return final
+  if final is some(address) and is_xtext_of(original, address) { final } else { original }
+}
+
 fn time_in(fields: mime.Headers, name: Str) -> Moment? {
   var parsed = try zone.parse_email_date(try fields.get_text(name))
   parsed.offset = parsed.offset else 0  // RFC 5322 takes an unknown zone for UTC.
@@ -158,10 +171,7 @@ fn read_recipient(fields: mime.Headers, report_time: Moment?) -> Finding {
   // If recipients have run together, there's no telling whose outcome is whose.
   if once_for_each_recipient.any(name => fields.get_all(name).size > 1) { fail Problem.damaged }
 
-  // The original recipient is the one on the list. The final one may be where it forwards to.
-  address = address_in(fields, "original-recipient")
-    else address_in(fields, "final-recipient")
-    else fail Problem.no_address
+  address = recipient_in(fields) else fail Problem.no_address
   outcome = outcome_in(fields) else fail Problem.no_outcome
   at = time_in(fields, "last-attempt-date") else report_time else fail Problem.no_time
   Finding { address, attempt: Attempt { at, outcome }, status: status_in(fields) }
