@@ -467,3 +467,18 @@ test "a delivery releases an address whose bounce was reported in xtext" with sc
     expect run_command("list states").stdout == "ann+news@x\tactive\t0\n"
   })
 }
+
+test "a delivery resets the count, though its report lists an earlier one first" with scenarios {
+  statuses = """
+    2.0.0
+    Last-Attempt-Date: 1 Mar 2001 09:00 GMT
+
+    Final-Recipient: rfc822; ann@x
+    Action: delivered
+    """
+  with_tool(() => {
+    write_file("twice", mail("a1", 2, "ann@x", "5.1.1") + mail("a2", 3, "ann@x", statuses))
+    _ = run_command("update states twice")
+    expect run_command("list states").stdout == "ann@x\tactive\t0\n"
+  })
+}
