@@ -389,3 +389,23 @@ test "an Original-Recipient is read as xtext just when that gives the final one"
     expect summary(report_of(["{fields}\nAction: delayed"])) == "{plain} soft  2026-03-02T09:00:00Z"
   }
 }
+
+type Day = Int where 1 <= it <= 4
+
+test "an address's latest delivery stands for all that a report says of it" (
+  entries: List<(Day, Outcome)>,
+) {
+  paragraphs = entries.map(((day, outcome)) => {
+    fields = match outcome {
+      :hard => "Action: failed\nStatus: 5.1.1"
+      :soft => "Action: delayed"
+      :delivered => "Action: delivered"
+    }
+
+    "Final-Recipient: ann@x\n{fields}\nLast-Attempt-Date: {day} Mar 2026 09:00 GMT"
+  })
+
+  if entries.filter(entry => entry.1 == :delivered).map(entry => entry.0).max() is some(day) {
+    expect summary(report_of(paragraphs)) == "ann@x delivered  2026-03-0{day}T09:00:00Z"
+  }
+}
