@@ -37,7 +37,8 @@
   would give another outcome.
 - The recipient is the Original-Recipient if that's usable, and otherwise the Final-Recipient. ASCII
   letters are put in lower case, and a utf-8 address's escapes, such as `\x{EB}`, are decoded. A
-  message that names an address twice counts once, as its mildest outcome.
+  message that names an address twice counts once, as its mildest outcome: the latest delivery, or
+  else the first bounce of that kind.
 - A field that names different addresses isn't usable. An Original-Recipient in xtext, such as
   ann+2Bnews@x, is decoded if that gives the Final-Recipient, and is otherwise taken as written.
 - A Diagnostic-Code may have blank or unindented lines, and any field may have a line of spaces. The

@@ -211,8 +211,13 @@ fn field_groups(message: mime.Part, is_cut_short: Bool) -> List<mime.Headers> {
 }
 
 // An alias can put one address in a report several times. The mildest outcome stands for them all.
+// Of deliveries that's the latest, since it resets the most. Of bounces it's the first listed.
 fn one_for_each_address(take findings: List<Finding>) -> List<Finding> {
-  findings.sort_by(finding => (finding.address[..], -Int(finding.attempt.outcome)))
+  findings.sort_by(finding => {
+    recency = if finding.attempt.outcome == :delivered { finding.attempt.at.micros() } else { 0 }
+    (finding.address[..], -Int(finding.attempt.outcome), -recency)
+  })
+
   findings.dedup_by(finding => finding.address[..])
   findings
 }
