@@ -482,3 +482,24 @@ test "a delivery resets the count, though its report lists an earlier one first"
     expect run_command("list states").stdout == "ann@x\tactive\t0\n"
   })
 }
+
+test "a second status part isn't dropped without a word" with scenarios {
+  second = """
+    --B
+    Content-Type: message/delivery-status
+
+    Final-Recipient: rfc822; bob@x
+    Action: delayed
+
+    --B--
+    """
+  with_tool(() => {
+    write_file("two", mail("a1", 1, "ann@x", "5.1.1").replace("--B--", second))
+    run = run_command("update states two")
+    expect run.exit_code == 1
+    expect run.stdout.contains(
+      "skipped two #1 <a1@mx>: only the first of its status parts was read\n"
+    )
+    expect run_command("list states").stdout == "ann@x\tretry\t1\n"
+  })
+}
