@@ -409,3 +409,24 @@ test "an address's latest delivery stands for all that a report says of it" (
     expect summary(report_of(paragraphs)) == "ann@x delivered  2026-03-0{day}T09:00:00Z"
   }
 }
+
+type Depth = Int where 0 <= it <= 2
+
+test "no status part is passed over in silence, wherever it is" (depths: List<Depth>) {
+  var message = "Date: 2 Mar 2026 09:00 GMT\nContent-Type: multipart/report; boundary=B\n"
+  for index, depth in depths {
+    var part =
+      "Content-Type: message/delivery-status\n\nFinal-Recipient: u{index}@x\nAction: delayed\n"
+    for level in 0..depth {
+      part =
+        "Content-Type: multipart/mixed; boundary=N{level}\n\n--N{level}\n{part}\n--N{level}--\n"
+    }
+
+    message.add("\n--B\n{part}")
+  }
+
+  report = read("{message}\n--B--\n", now)
+  expect report.findings.map(found => found.address)
+    == if depths.is_empty() { [] } else { ["u0@x"] }
+  expect report.problems.is_empty() == (depths.size == 1)
+}
