@@ -45,6 +45,7 @@
   fields after those are still that recipient's, unless they name another or repeat a field.
 - Recipients with no blank line between them are skipped as damaged, since either could own an
   outcome.
+- Only a message's first status part counts. If it has more, it's listed as skipped too.
 - A report with no MIME boundaries is skipped as cut short while it's the last in its mailbox and no
   empty line follows it.
 - The time is the Last-Attempt-Date, or else the report's Date, or else the Arrival-Date. An unknown

@@ -8,6 +8,7 @@ import ./status_fields
 pub table Problem | message: Str {
   not_a_report    | "it isn't a delivery status report"
   damaged         | "the report is damaged or cut short"
+  several_parts   | "only the first of its status parts was read"
   no_address      | "a recipient has no usable address"
   no_outcome      | "a recipient's action or status is missing or makes no sense"
   no_time         | "a recipient's outcome has no readable date"
@@ -182,22 +183,16 @@ fn is_about_a_recipient(fields: mime.Headers) -> Bool {
 }
 
 // Attached messages aren't searched, since a report that's returned or forwarded is old news.
-fn status_part(part: mime.Part) -> read mime.Part? {
+fn status_parts(part: mime.Part) -> List<mime.Part> {
   if part.headers.content_type() is "message/delivery-status" | "message/global-delivery-status" {
-    return part
+    return [part]
   }
 
-  if part.is_multipart {
-    for inner in part.parts {
-      if status_part(inner) is some(found) { return found }
-    }
-  }
-
-  none
+  if part.is_multipart { part.parts.flat_map(inner => status_parts(inner)) } else { [] }
 }
 
-fn field_groups(message: mime.Part, is_cut_short: Bool) -> List<mime.Headers> {
-  part = status_part(message) else {
+fn field_groups(message: mime.Part, parts: [mime.Part], is_cut_short: Bool) -> List<mime.Headers> {
+  part = parts.first() else {
     report_type = message.headers.param_lossy("content-type", "report-type") else ""
     if report_type.lower_ascii().ends_with("delivery-status") { fail Problem.damaged }
     fail Problem.not_a_report
@@ -233,12 +228,14 @@ pub fn read(bytes: [u8], now: Moment, is_unfinished: Bool = false) -> Report {
   }
 
   message_id = id_in(message.headers)
-  groups = field_groups(message, is_cut_short) catch problem {
+  parts = status_parts(message)
+  groups = field_groups(message, parts, is_cut_short) catch problem {
     return Report { message_id, findings: [], problems: [problem] }
   }
 
   report_time = time_in(message.headers, "date") else time_in(groups[0], "arrival-date")
   var findings = List<Finding>(), problems = List<Problem>()
+  if parts.size > 1 { problems.push(:several_parts) }
   for fields in groups {
     if not is_about_a_recipient(fields) { continue }
     findings.push(read_recipient(fields, report_time)) catch problem {
