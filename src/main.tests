@@ -503,3 +503,14 @@ test "a second status part isn't dropped without a word" with scenarios {
     expect run_command("list states").stdout == "ann@x\tretry\t1\n"
   })
 }
+
+test "a saved count with no bounces behind it is refused" with scenarios {
+  with_tool(() => {
+    write_file("states", `{"recipients":{"ann@x":{"steps":[],"count":7}}}`)
+    expect run_command("list states").exit_code == 2
+    _ = run_command("update sound bounces")
+    saved = read_file("sound") else panic("not saved")
+    write_file("states", saved.replace(`"count":3`, `"count":4`))
+    expect run_command("list states").exit_code == 2
+  })
+}
