@@ -41,6 +41,8 @@ pub type History { pub readonly steps: List<Step> = [], pub readonly count: Size
   claim is_legal_path(@steps)
   claim every i in 1..@steps.size { @steps[i - 1].event.key() < @steps[i].event.key() }
   claim if @steps.last() is some(last) { (@count == 0) == (last.event.attempt.outcome != :hard) }
+  claim @count <= @steps.size
+    and every i in @steps.size - @count..@steps.size { @steps[i].event.attempt.outcome == :hard }
 
 pub History is Json
 
