@@ -6,11 +6,36 @@
    being about suspension and quarantine, so any bounce can lead to retry or backoff. If soft
    bounces should move nobody, set `hard_only` in every row of `State` in src/ladder.stet.
 2. **Does a soft bounce interrupt hard ones?** We take "consecutive" at its word: after a soft
-   bounce, the count of hard bounces starts again.
+   bounce, the count of hard bounces starts again. So an address that gets a delay warning before
+   each hard bounce never passes backoff. Warnings could be ignored instead.
 3. **Is every permanent failure hard?** We go by the status's first digit, so a full mailbox (5.2.2)
-   or a refusal of the sender (5.7.1) is hard, though the address may be alive.
+   or a refusal of the sender (5.7.1) is hard, though the address may be alive. If the list's own
+   server is blocked for four mailings, it quarantines everyone who refused it. 5.2.2 and 5.7.x
+   could be soft instead.
 4. **How many bounces, and how long a window?** SPEC.md gives no numbers. We chose one bounce for
-   each rung, and 30 days unless the operator says otherwise.
+   each rung, and 30 days unless the operator says otherwise. On a monthly list that suspends
+   nobody, and a suspended address is only quarantined if it's still sent mail.
+5. **Should the window be saved with the states?** It isn't, so a run that forgets `--window` uses
+   30 days. Nor can a wrong one (`1m` is a minute) be mended by feeding the same mail again: that
+   takes a new file of states.
+6. **Is "relayed" or "expanded" a successful delivery?** We say yes, since it's the only success
+   that some servers report. But a dead address behind a relay that accepts mail and bounces it
+   later is reset by every mailing, and never passes retry. They could be ignored instead.
+7. **Should one mailing count more than once?** Each report is a step, so an alias with three dead
+   members can be suspended by one mailing. And a status part that's forwarded by itself, outside
+   its message, counts again. We could count once for each returned Message-ID, where there is one.
+8. **Should a date far in the past be believed?** It is, so a server that dates every attempt 1970
+   puts bounces that are years apart within the window. We could take the report's Date instead.
+9. **Which spellings are one recipient?** Only ASCII case is ignored. Other letters' case, a domain
+   in Punycode and a malformed address such as `ann@x.` each make a recipient of their own.
+10. **Should the mailboxes be read more strictly?** These are all accepted today:
+    - A Content-Length is trusted, as Dovecot and mutt need. If the mail server keeps a sender's
+      own, one that spans the next message exactly hides it, with no notice.
+    - A separator with no date, such as `From MAILER-DAEMON`, is taken for part of the message
+      before it, so its own message is lost with no notice.
+    - A report may have no MIME boundaries, though RFC 3464 requires them. If it's read while
+      written just up to an empty line inside it, it can count twice. Refusing these would rule that
+      out.
 
 ## Rules that must always hold
 1. Nobody is suspended or quarantined except by consecutive hard bounces that all fall within the
@@ -32,7 +57,7 @@
 - Otherwise a new window applies only to new steps. The window isn't saved, and includes both ends.
 - Time alone moves nobody down. A delivery releases even a quarantined recipient.
 - The actions "delivered", "relayed" and "expanded" are all deliveries. Read receipts, bounces in
-  free text and reports that are attached to another message are skipped.
+  free text and reports inside an attached message are skipped.
 - A recipient is skipped if any Status that begins with a digit, even a garbled or a second one,
   would give another outcome.
 - The recipient is the Original-Recipient if that's usable, and otherwise the Final-Recipient. ASCII

@@ -52,6 +52,7 @@ days unless you set it. Name the mailboxes in any order, and feed the same ones 
 | 1 | Done and saved, but some reports couldn't be used. They're listed as skipped. |
 | 2 | The command line is wrong, or a mailbox or the states can't be read. Nothing was saved. |
 | 3 | The output or the states couldn't be written, or another run saved first. Run it again. |
+| 141 | The output's reader went away, as after `\| head`. Nothing was saved. |
 
 Reports aren't authenticated, so anyone who can put mail in these mailboxes can move a recipient.
 
@@ -88,13 +89,15 @@ finish, so they don't rule out a panic. src/history_promises.stet states the mai
 
 These take it that each run reads back the states that the one before saved, which is only tested.
 
-It's also proved that only the action "failed" with a status of class 5 is taken for a hard bounce,
-and that what's found in a message is filed under its own address.
+It's also proved that the table of outcomes gives a hard bounce only for "failed" with a status of
+class 5, and a delivery only for "delivered", "relayed" or "expanded" with class 2 or none. Finding
+the action and status to look up is only tested. What's found in a message is proved to be filed
+under its own address.
 
 **Checked each time the states are read:** steps are in order and none is repeated, a delivery leads
-to active, a bounce goes at most one state up and a soft one not past backoff, and the count is zero
-exactly when the latest step isn't a hard bounce. A file that breaks these is refused. Windows
-aren't saved, so they aren't checked.
+to active, a bounce goes at most one state up and a soft one not past backoff. The count is at most
+the number of hard bounces that the steps end with, and isn't zero if there's one. A file that
+breaks these is refused. Windows aren't saved, so they aren't checked.
 
 **Only tested:**
 - Splitting a mailbox into messages and numbering them, and finding the recipient, action, status,
@@ -102,7 +105,8 @@ aren't saved, so they aren't checked.
   lines, an attached returned message and reports that are cut short. The reports in samples/ are
   hand-written in the shapes that five servers use, and weren't captured from real ones.
 - The wording of the report, which is compared in full with a simple model's, and of the list.
-- The command line, the default window and the exit codes.
+- The command line, the default window and the exit codes. That includes reading every mailbox
+  that's named, and saving the states to the file that they were read from.
 - That crashes, disk failures and simultaneous runs leave the old states or the new ones.
 
 A run holds all the states in memory. 1.2 million reports on 200,000 recipients took 16 s and 1 GB.

@@ -44,7 +44,7 @@ claim every action: Str, class: u8? {
   (outcome_of(action, class) == :hard) == (action == "failed" and class == '5')
 }
 
-// Only a success ever releases one.
+// Only a success ever releases an address.
 claim every action: Str, class: u8? {
   if outcome_of(action, class) == :delivered {
     action is "delivered" | "relayed" | "expanded" and class is none | some('2')
