@@ -13,7 +13,7 @@
    server is blocked for four mailings, it quarantines everyone who refused it. 5.2.2 and 5.7.x
    could be soft instead.
 4. **How many bounces, and how long a window?** SPEC.md gives no numbers. We chose one bounce for
-   each rung, and 30 days unless the operator says otherwise. On a monthly list that suspends
+   each rung, and 30 days unless the operator says otherwise. On a monthly list, that suspends
    nobody, and a suspended address is only quarantined if it's still sent mail.
 5. **Should the window be saved with the states?** It isn't, so a run that forgets `--window` uses
    30 days. Nor can a wrong one (`1m` is a minute) be mended by feeding the same mail again: that
