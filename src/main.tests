@@ -514,3 +514,24 @@ test "a saved count with no bounces behind it is refused" with scenarios {
     expect run_command("list states").exit_code == 2
   })
 }
+
+test "a delivery that's hidden after a report isn't lost without a word" with scenarios {
+  (bounce, delivery) = (mail("a2", 3, "ann@x", "5.1.1"), mail("a3", 4, "ann@x", "2.0.0"))
+  (header, some(body)) = bounce.cut_text("\n\n") else panic("no body")
+  undated = bounce + delivery.replace(" Thu Mar  1 00:00:00 2001", "")
+  spanned = "{header}\nContent-Length: {body.size + delivery.size - 1}\n\n{body}{delivery}"
+  hidden = each(undated, spanned)
+  with_tool(() => {
+    write_file("in", mail("a1", 2, "ann@x", "5.1.1") + hidden + mail("a4", 5, "ann@x", "5.1.1"))
+    run = run_command("update states in")
+    expect run.stdout.starts_with("ann@x: active -> suspended, count 3\n")
+    expect run.stdout.ends_with("""
+      in #3 <a4@mx>
+
+      skipped in #2 <a2@mx>: another message may be hidden after its end
+      3 messages read, 1 recipient moved
+
+      """)
+    expect run.exit_code == 1
+  })
+}
