@@ -535,3 +535,64 @@ test "a delivery that's hidden after a report isn't lost without a word" with sc
     expect run.exit_code == 1
   })
 }
+
+// The first is the only one that ends the message before it.
+table Separator | line: Str {
+  dated         | "From MAILER-DAEMON Thu Mar  1 00:00:00 2001"
+  undated       | "From MAILER-DAEMON"
+  with_no_year  | "From MAILER-DAEMON Thu Mar  1 00:00"
+}
+
+// Text that looks like a separator or a boundary, and hides nothing.
+table Decoy | was: Str  | becomes: Str {
+  nothing   | "--B--\n" | "--B--\n"
+  padding   | "--B--\n" | "--B-- \t\n"
+  footer    | "--B--\n" | "--B--\nFrom: us\n From us\n"
+  quoted    | "--B--\n" | "--B--\n>From us\n"
+  preamble  | "=B\n\n"  | "=B\n\n--C--\nFrom us\n"
+  last_part | "--B--\n" | "--B\n\n--B--x\nFrom us\n--B--\n"
+  inner_end | "--B--\n" | "--B\nContent-Type: multipart/mixed; boundary=C\n\n--C\n\n--C--\nFrom us\n--B--\n"
+  envelope  | "\nDate:" | "\n>From mx Thu Mar  1 00:00:00 2001\nDate:"
+}
+
+// A report, and the separators of the messages that its entry takes in.
+type Entry { decoy: Decoy, inside: List<Separator> } where inside.size <= 3
+
+type Entries = List<Entry> where it.size <= 6
+
+test "each message counts, or else the report that hides it is listed once" (
+  entries: Entries,
+  has_cr: Bool,
+) with scenarios {
+  line_end = if has_cr { "\r\n" } else { "\n" }
+  var mailbox = "", listing = "", notices = List<Text>()
+  for index, entry in entries {
+    var text =
+      mail("{index}", 1, "u{index}@x", "5.1.1").replace(entry.decoy.was, entry.decoy.becomes)
+    for separator in entry.inside {
+      text.add(mail("h", 1, "hidden@x", "2.0.0").replace(Separator.dated.line, separator.line))
+    }
+
+    if entry.inside.has(:dated) {
+      (header, some(body)) = text.cut_text("\n\n") else panic("no body")
+      size = body.replace("\n", line_end).size - line_end.size
+      text = "{header}\nContent-Length: {size}\n\n{body}"
+    }
+
+    mailbox.add(text.replace("\n", line_end))
+    listing.add("u{index}@x\tretry\t1\n")
+    if not entry.inside.is_empty() {
+      notices.push(
+        "skipped in #{index + 1} <{index}@mx>: another message may be hidden after its end"
+      )
+    }
+  }
+
+  scenarios.run(main, autostart: false, files: [("in", mailbox.bytes)], () => {
+    run = run_command("update states in")
+    skipped = run.stdout.lines().filter(line => line.starts_with("skipped"))
+    expect skipped.join("\n") == notices.join("\n")
+    expect run.exit_code == if notices.is_empty() { 0 } else { 1 }
+    expect run_command("list states").stdout == listing
+  })
+}
