@@ -70,6 +70,9 @@
   fields after those are still that recipient's, unless they name another or repeat a field.
 - Recipients with no blank line between them are skipped as damaged, since either could own an
   outcome.
+- A report is listed as skipped, once, if a line after its outermost closing boundary begins with
+  `From ` in the mailbox, so `>From ` doesn't count. That holds for a damaged report too. The report
+  counts as it would have, and what follows it isn't read.
 - Only a message's first status part counts. If it has more, it's listed as skipped too.
 - A report with no MIME boundaries is skipped as cut short while it's the last in its mailbox and no
   empty line follows it.

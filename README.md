@@ -49,12 +49,25 @@ days unless you set it. Name the mailboxes in any order, and feed the same ones 
 | Exit code | Meaning |
 |-|-|
 | 0 | Done. Mail that isn't a delivery report is listed as skipped. |
-| 1 | Done and saved, but some reports couldn't be used. They're listed as skipped. |
+| 1 | Done and saved, but some reports couldn't be used, or may hide a message. They're listed as skipped. |
 | 2 | The command line is wrong, or a mailbox or the states can't be read. Nothing was saved. |
 | 3 | The output or the states couldn't be written, or another run saved first. Run it again. |
 | 141 | The output's reader went away, as after `\| head`. Nothing was saved. |
 
 Reports aren't authenticated, so anyone who can put mail in these mailboxes can move a recipient.
+
+### If a message may be hidden
+    skipped bounces.mbox #2 <b2@lists.example>: another message may be hidden after its end
+
+That report has counted, but a line after its closing MIME boundary begins with `From `, and nothing
+from there to the next message was read. To mend the mailbox, find that line and:
+- If it's a separator with no date, give it one, as in `From MAILER-DAEMON Mon Mar  2 09:00:00 2026`.
+- If the report has a Content-Length field, which may span the next message, delete that field.
+- If the line is only text, put `>` before it.
+
+Then run `update` again. The message takes its place in time order, and nothing counts twice. A
+message that's hidden in other mail gets no such notice, and nor does one that's hidden in a report
+with no closing boundary.
 
 ## What's proved, and what's tested
 The proofs start from each recipient's outcome and time, once those have been found in a message,
@@ -100,10 +113,11 @@ the number of hard bounces that the steps end with, and isn't zero if there's on
 breaks these is refused. Windows aren't saved, so they aren't checked.
 
 **Only tested:**
-- Splitting a mailbox into messages and numbering them, and finding the recipient, action, status,
-  time and Message-ID in each. That includes folded fields, comments, a Diagnostic-Code of several
-  lines, an attached returned message and reports that are cut short. The reports in samples/ are
-  hand-written in the shapes that five servers use, and weren't captured from real ones.
+- Splitting a mailbox into messages and numbering them, noticing one that's hidden after a report,
+  and finding the recipient, action, status, time and Message-ID in each. That includes folded
+  fields, comments, a Diagnostic-Code of several lines, an attached returned message and reports
+  that are cut short. The reports in samples/ are hand-written in the shapes that five servers use,
+  and weren't captured from real ones.
 - The wording of the report, which is compared in full with a simple model's, and of the list.
 - The command line, the default window and the exit codes. That includes reading every mailbox
   that's named, and saving the states to the file that they were read from.

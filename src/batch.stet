@@ -65,11 +65,15 @@ fn Source.breaks_off_at(self, offset: Size) -> Bool {
 pub fn Batch.read_mailbox(edit self, path: Path, name: Str, now: Moment) {
   var source = Source { file: io.reader(path) }, messages = mbox.Reader.new(), number = 0
   messages.max_message_bytes = system.no_limit
+  messages.keeps_quoting = true  // So that a ">From " line isn't taken for a hidden separator.
   while messages.next(() => source.next()) is some(message) {
     if message.is_folder_data() { continue }
     number += 1
     is_unfinished = source.breaks_off_at(messages.offset())
-    @add(dsn.read(message.bytes, now, is_unfinished), name, number)
+
+    // A message may begin with a quoted separator of its own, which mime only skips if it's bare.
+    start = if message.bytes.starts_with(">From ") { 1 } else { 0 }
+    @add(dsn.read(message.bytes[start..], now, is_unfinished), name, number)
   }
 }
 

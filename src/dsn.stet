@@ -9,6 +9,7 @@ pub table Problem | message: Str {
   not_a_report    | "it isn't a delivery status report"
   damaged         | "the report is damaged or cut short"
   several_parts   | "only the first of its status parts was read"
+  hidden_message  | "another message may be hidden after its end"
   no_address      | "a recipient has no usable address"
   no_outcome      | "a recipient's action or status is missing or makes no sense"
   no_time         | "a recipient's outcome has no readable date"
@@ -217,6 +218,19 @@ fn one_for_each_address(take findings: List<Finding>) -> List<Finding> {
   findings
 }
 
+// A separator that the mailbox's reader passed over leaves the next message after this one's end.
+fn may_hide_a_message(message: mime.Part) -> Bool {
+  if not message.is_multipart { return false }
+  end_of_parts = message.parts.last()?.end else message.body_start
+  var is_closed = false
+  for line in message.body[end_of_parts - message.body_start..].split('\n') {
+    if is_closed and line.starts_with("From ") { return true }
+    if line.starts_with("--") and line.trim_end().ends_with("--") { is_closed = true }
+  }
+
+  false
+}
+
 // `is_unfinished` is whether the mailbox stops in the middle of this message's entry. That's the
 // only sign of a missing end in a message that has no boundaries.
 pub fn read(bytes: [u8], now: Moment, is_unfinished: Bool = false) -> Report {
@@ -229,12 +243,14 @@ pub fn read(bytes: [u8], now: Moment, is_unfinished: Bool = false) -> Report {
 
   message_id = id_in(message.headers)
   parts = status_parts(message)
+  var findings = List<Finding>(), problems = List<Problem>()
+  if may_hide_a_message(message) { problems.push(:hidden_message) }
   groups = field_groups(message, parts, is_cut_short) catch problem {
-    return Report { message_id, findings: [], problems: [problem] }
+    if problem == :not_a_report { problems.clear() }
+    return Report { message_id, findings, problems: problems + [problem] }
   }
 
   report_time = time_in(message.headers, "date") else time_in(groups[0], "arrival-date")
-  var findings = List<Finding>(), problems = List<Problem>()
   if parts.size > 1 { problems.push(:several_parts) }
   for fields in groups {
     if not is_about_a_recipient(fields) { continue }

@@ -430,3 +430,13 @@ test "no status part is passed over in silence, wherever it is" (depths: List<De
     == if depths.is_empty() { [] } else { ["u0@x"] }
   expect report.problems.is_empty() == (depths.size == 1)
 }
+
+test "any report can hide a message after its end, but other mail gets no notice" {
+  hiding = "{postfix_bounce}\nFrom nobody\n"
+  expect summary(hiding) == "{ann_bounced}\nhidden_message"
+  expect summary(hiding.replace("message/delivery-status", "text/plain"))
+    == "hidden_message\ndamaged"
+  expect summary(hiding.replace("--B\n", "")) == "hidden_message\ndamaged"
+  expect summary(hiding.replace("delivery-status", "other")) == "not_a_report"
+  expect summary(hiding.replace("--B--", "")) == ann_bounced
+}
