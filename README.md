@@ -54,8 +54,6 @@ days unless you set it. Name the mailboxes in any order, and feed the same ones 
 | 3 | The output or the states couldn't be written, or another run saved first. Run it again. |
 | 141 | The output's reader went away, as after `\| head`. Nothing was saved. |
 
-Reports aren't authenticated, so anyone who can put mail in these mailboxes can move a recipient.
-
 ### If a message may be hidden
     skipped bounces.mbox #2 <b2@lists.example>: another message may be hidden after its end
 
@@ -68,6 +66,22 @@ from there to the next message was read. To mend the mailbox, find that line and
 Then run `update` again. The message takes its place in time order, and nothing counts twice. A
 message that's hidden in other mail gets no such notice, and nor does one that's hidden in a report
 with no closing boundary.
+
+## Limits
+- Reports aren't authenticated, so anyone who can put mail in these mailboxes can move a recipient.
+- Soft bounces alone can put a live address in backoff, and one between hard bounces keeps a dead
+  address there.
+- The default window suspends nobody on a monthly list, and a suspended address is only quarantined
+  if it's still sent mail.
+- The window isn't saved, so give it on every run. Mending a wrong one (`1m` is a minute) takes a
+  new file of states.
+- "relayed" and "expanded" are deliveries, since many live addresses get no other. So a dead address
+  behind a relay that accepts its mail and bounces it later never passes retry.
+- Each report counts by itself, so one mailing can suspend an alias with three dead members.
+- Old dates are believed, so a server that dates every attempt 1970 puts them all within the window.
+- Only ASCII case is ignored. Other letters' case, or a domain in Punycode, makes another recipient.
+- A report needs no MIME boundaries. If one without them is read while it's written just up to an
+  empty line inside it, it can count twice.
 
 ## What's proved, and what's tested
 The proofs start from each recipient's outcome and time, once those have been found in a message,
