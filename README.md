@@ -12,7 +12,8 @@ saves the new states, and reports who moved and because of which messages.
 | suspended | 3 hard bounces in a row within the window |
 | quarantined | 4 hard bounces in a row within the window |
 
-A bounce is hard if it failed with a 5.x.x status, and soft if it failed with 4.x.x or is delayed.
+A bounce is hard if it failed with a 5.x.x status, and soft if it failed with 4.x.x. A delay
+warning isn't a bounce, and changes nothing.
 The count is the number of hard bounces in a row, within the window of the latest.
 
 ## Running it

@@ -20,7 +20,7 @@ Action: failed
 Status: 5.1.1
 
 Final-Recipient: rfc822; bob@example.com
-Action: delayed
+Action: failed
 Status: 4.2.2
 
 --part--

@@ -24,32 +24,45 @@ const max_id_bytes = 998
 
 pub type MessageId = Text where it.size <= max_id_bytes
 
-// `findings` has at most one entry for each address.
+// `findings` has at most one for each address, and none for one that only has a delay warning.
 pub data Report { message_id: MessageId, findings: List<Finding>, problems: List<Problem> }
 
 // Allows for a server whose clock or time zone is wrong. With no limit, one delivery that's dated
 // years ahead would hide every bounce until then.
 const clock_slack = 24h
 
+// What a report can say of a recipient, from the worst to the mildest.
+table Verdict | outcome: Outcome? {
+  hard        | :hard
+  soft        | :soft
+  warning     | none
+  delivered   | :delivered
+}
+
 // `class` is the first digit of the status.
-table outcome_of(action: Str, class: u8?) -> Outcome? {
+table verdict_of(action: Str, class: u8?) -> Verdict? {
   "failed"                               | some('5')         => :hard
   "failed"                               | some('4')         => :soft
-  "delayed"                              | _                 => :soft
+  "delayed"                              | _                 => :warning
   "delivered" or "relayed" or "expanded" | some('2') or none => :delivered
   _                                      | _                 => none
 }
 
 // Only a permanent failure is ever held against an address as a hard bounce.
 claim every action: Str, class: u8? {
-  (outcome_of(action, class) == :hard) == (action == "failed" and class == '5')
+  (verdict_of(action, class)?.outcome == :hard) == (action == "failed" and class == '5')
 }
 
 // Only a success ever releases an address.
 claim every action: Str, class: u8? {
-  if outcome_of(action, class) == :delivered {
+  if verdict_of(action, class)?.outcome == :delivered {
     action is "delivered" | "relayed" | "expanded" and class is none | some('2')
   }
+}
+
+// A delay is understood whatever its status, and gives the ladder nothing to act on.
+claim every class: u8? {
+  verdict_of("delayed", class) is some(verdict) and verdict.outcome is none
 }
 
 // Puts a space in place of each comment. Comments nest, and don't begin in a quoted string. In
@@ -90,15 +103,15 @@ fn status_in(fields: mime.Headers) -> Text {
 }
 
 // A status that's garbled or repeated can't decide the outcome, but it can still contradict it.
-fn outcome_in(fields: mime.Headers) -> Outcome? {
+fn verdict_in(fields: mime.Headers) -> Verdict? {
   action = first_word(fields.get("action") else [])
-  outcome = try outcome_of(action, status_in(fields).bytes.first())
+  verdict = try verdict_of(action, status_in(fields).bytes.first())
   for value in fields.get_all("status") {
     class = first_word(value).bytes.first() else continue
-    if class.is_digit() and outcome_of(action, class) != outcome { return none }
+    if class.is_digit() and verdict_of(action, class) != verdict { return none }
   }
 
-  outcome
+  verdict
 }
 
 // Decodes RFC 6533's escapes, as in zo\x{EB}, which are how an address is written in 7-bit mail.
@@ -169,14 +182,22 @@ fn id_in(headers: mime.Headers) -> MessageId {
 
 const once_for_each_recipient: List<Text> = ["final-recipient", "original-recipient", "action"]
 
-fn read_recipient(fields: mime.Headers, report_time: Moment?) -> Finding {
+// What one recipient's fields say.
+data Entry { address: Text, at: Moment, verdict: Verdict, status: Text }
+
+fn read_recipient(fields: mime.Headers, report_time: Moment?) -> Entry {
   // If recipients have run together, there's no telling whose outcome is whose.
   if once_for_each_recipient.any(name => fields.get_all(name).size > 1) { fail Problem.damaged }
 
   address = recipient_in(fields) else fail Problem.no_address
-  outcome = outcome_in(fields) else fail Problem.no_outcome
+  verdict = verdict_in(fields) else fail Problem.no_outcome
   at = time_in(fields, "last-attempt-date") else report_time else fail Problem.no_time
-  Finding { address, attempt: Attempt { at, outcome }, status: status_in(fields) }
+  Entry { address, at, verdict, status: status_in(fields) }
+}
+
+fn Entry.finding(self) -> Finding? {
+  attempt = Attempt { at: @at, outcome: try @verdict.outcome }
+  Finding { address: @address, attempt, status: @status }
 }
 
 fn is_about_a_recipient(fields: mime.Headers) -> Bool {
@@ -206,16 +227,16 @@ fn field_groups(message: mime.Part, parts: [mime.Part], is_cut_short: Bool) -> L
   groups
 }
 
-// An alias can put one address in a report several times. The mildest outcome stands for them all.
-// Of deliveries that's the latest, since it resets the most. Of bounces it's the first listed.
-fn one_for_each_address(take findings: List<Finding>) -> List<Finding> {
-  findings.sort_by(finding => {
-    recency = if finding.attempt.outcome == :delivered { finding.attempt.at.micros() } else { 0 }
-    (finding.address[..], -Int(finding.attempt.outcome), -recency)
+// An alias can put one address in a report several times. The mildest verdict stands for them all.
+// Of deliveries that's the latest, since it resets the most. Of others it's the first listed.
+fn one_for_each_address(take entries: List<Entry>) -> List<Entry> {
+  entries.sort_by(entry => {
+    recency = if entry.verdict == :delivered { entry.at.micros() } else { 0 }
+    (entry.address[..], -Int(entry.verdict), -recency)
   })
 
-  findings.dedup_by(finding => finding.address[..])
-  findings
+  entries.dedup_by(entry => entry.address[..])
+  entries
 }
 
 // A separator that the mailbox's reader passed over leaves the next message after this one's end.
@@ -243,25 +264,25 @@ pub fn read(bytes: [u8], now: Moment, is_unfinished: Bool = false) -> Report {
 
   message_id = id_in(message.headers)
   parts = status_parts(message)
-  var findings = List<Finding>(), problems = List<Problem>()
+  var entries = List<Entry>(), problems = List<Problem>()
   if may_hide_a_message(message) { problems.push(:hidden_message) }
   groups = field_groups(message, parts, is_cut_short) catch problem {
     if problem == :not_a_report { problems.clear() }
-    return Report { message_id, findings, problems: problems + [problem] }
+    return Report { message_id, findings: [], problems: problems + [problem] }
   }
 
   report_time = time_in(message.headers, "date") else time_in(groups[0], "arrival-date")
   if parts.size > 1 { problems.push(:several_parts) }
   for fields in groups {
     if not is_about_a_recipient(fields) { continue }
-    findings.push(read_recipient(fields, report_time)) catch problem {
+    entries.push(read_recipient(fields, report_time)) catch problem {
       problems.push_unique(problem)
     }
   }
 
-  // This comes last, so that which finding stands for an address doesn't depend on when it's read.
-  findings = one_for_each_address(findings)
-  due = findings.filter(finding => finding.attempt.at <= now + clock_slack)
-  if due.size < findings.size { problems.push(:in_the_future) }
-  Report { message_id, findings: due, problems }
+  // This comes last, so that which entry stands for an address doesn't depend on when it's read.
+  entries = one_for_each_address(entries)
+  due = entries.filter(entry => entry.at <= now + clock_slack)
+  if due.size < entries.size { problems.push(:in_the_future) }
+  Report { message_id, findings: due.filter_map(entry => entry.finding()), problems }
 }

@@ -60,8 +60,6 @@ test "the action and the status decide the outcome" {
   (fields, outcome) = each(
     ("Action: Failed (bad)\nStatus: 5.0.0(unknown)", "hard 5.0.0"),
     ("Action: failed\nStatus: 4.4.7", "soft 4.4.7"),
-    ("Action: delayed\nStatus: 4.2.2", "soft 4.2.2"),
-    ("Action: delayed\nStatus: 5.2.2", "soft 5.2.2"),
     ("Action: delivered\nStatus: 2.0.0", "delivered 2.0.0"),
     ("Action: relayed\nStatus: 2.0.0", "delivered 2.0.0"),
     ("Action: expanded", "delivered "),
@@ -165,10 +163,7 @@ table sample_says(name: Str) -> Str {
     ann@example.com hard 5.1.1 2026-03-02T09:00:05Z
     bob@example.com soft 4.4.1 2026-03-02T09:00:05Z
     """
-  "sendmail.eml" => """
-    cy@example.org soft 4.2.2 2026-03-03T13:14:59Z
-    di@example.org delivered 2.0.0 2026-03-03T09:00:12Z
-    """
+  "sendmail.eml" => "di@example.org delivered 2.0.0 2026-03-03T09:00:12Z"
   "exim.eml"     => "ed@example.net hard 5.0.0 2026-03-04T09:00:00Z"
   "gmail.eml"    => "flo@webmail.example hard 5.1.3 2026-03-05T09:00:06Z"
   "exchange.eml" => "gus.long-surname@office.example hard 5.1.10 2026-03-06T09:00:03Z"
@@ -195,6 +190,7 @@ fn report_of(paragraphs: [Text]) -> Text {
   "{header}\nReporting-MTA: dns; mx\n\n{paragraphs.join("\n\n")}\n"
 }
 
+const soft_bounce = "Action: failed\nStatus: 4.4.7"
 const last_attempt = "Last-Attempt-Date: 1 Mar 2026 07:00 GMT"
 
 test "a blank line in a Diagnostic-Code doesn't cut off the fields after it" {
@@ -205,16 +201,15 @@ test "a blank line in a Diagnostic-Code doesn't cut off the fields after it" {
 }
 
 test "stray words before a recipient don't hide it" {
-  (ann, bob) =
-    ("Final-Recipient: ann@x\nAction: delayed", "Final-Recipient: bob@x\nAction: delayed")
+  (ann, bob) = ("Final-Recipient: ann@x\n{soft_bounce}", "Final-Recipient: bob@x\n{soft_bounce}")
   expect summary(report_of([ann, "and also\n{bob}"]))
-    == "ann@x soft  2026-03-02T09:00:00Z\nbob@x soft  2026-03-02T09:00:00Z"
+    == "ann@x soft 4.4.7 2026-03-02T09:00:00Z\nbob@x soft 4.4.7 2026-03-02T09:00:00Z"
 }
 
 test "a recipient doesn't take the fields of one that has no address" {
-  ann = "Final-Recipient: ann@x\nAction: delayed\nDiagnostic-Code: smtp; 451 Later"
+  ann = "Final-Recipient: ann@x\n{soft_bounce}\nDiagnostic-Code: smtp; 451 Later"
   expect summary(report_of([ann, "Action: failed\nStatus: 5.1.1\n{last_attempt}"]))
-    == "ann@x soft  2026-03-02T09:00:00Z\nno_address"
+    == "ann@x soft 4.4.7 2026-03-02T09:00:00Z\nno_address"
   expect summary(report_of(["Final-Recipient: ann@x", "Action: failed\nStatus: 5.1.1"]))
     == "no_outcome\nno_address"
 }
@@ -239,9 +234,9 @@ test "no Diagnostic-Code changes what's read" (reply: List<ReplyLine>, place: u8
   ]
   lines = reply.map(line => "\n{line.text}").join("")
   fields.insert(1 + Int(place) % 4, "Diagnostic-Code: smtp; 550{lines}")
-  message = report_of([fields.join("\n"), "Action: delayed\nFinal-Recipient: rfc822; bob@x"])
+  message = report_of([fields.join("\n"), "{soft_bounce}\nFinal-Recipient: rfc822; bob@x"])
   expect summary(message.replace("\n", if has_cr { "\r\n" } else { "\n" }))
-    == "ann@x hard 5.1.1 2026-03-01T07:00:00Z\nbob@x soft  2026-03-02T09:00:00Z"
+    == "ann@x hard 5.1.1 2026-03-01T07:00:00Z\nbob@x soft 4.4.7 2026-03-02T09:00:00Z"
 }
 
 table Gap        | text: Str {
@@ -275,8 +270,8 @@ test "a comment doesn't hide a status that contradicts the action" {
 
 test "a line of spaces is a fold, unless another recipient follows it" {
   ann = "Final-Recipient: ann@x\n\t\nAction: failed\nStatus: 5.1.1\n\t\n{last_attempt}"
-  expect summary(report_of(["{ann}\n \nFinal-Recipient: bob@x\nAction: delayed"]))
-    == "ann@x hard 5.1.1 2026-03-01T07:00:00Z\nbob@x soft  2026-03-02T09:00:00Z"
+  expect summary(report_of(["{ann}\n \nFinal-Recipient: bob@x\n{soft_bounce}"]))
+    == "ann@x hard 5.1.1 2026-03-01T07:00:00Z\nbob@x soft 4.4.7 2026-03-02T09:00:00Z"
 }
 
 test "one recipient never gets the outcome of another that it has run together with" {
@@ -386,7 +381,8 @@ test "an Original-Recipient is read as xtext just when that gives the final one"
   xtext = plain.replace("+", "+2B").replace("=", "+3D")
   for (original, final) in [(xtext, plain), (plain, plain), (plain, "home@else.example")] {
     fields = "Original-Recipient: rfc822; {original}\nFinal-Recipient: rfc822; {final}"
-    expect summary(report_of(["{fields}\nAction: delayed"])) == "{plain} soft  2026-03-02T09:00:00Z"
+    expect summary(report_of(["{fields}\n{soft_bounce}"]))
+      == "{plain} soft 4.4.7 2026-03-02T09:00:00Z"
   }
 }
 
@@ -398,7 +394,7 @@ test "an address's latest delivery stands for all that a report says of it" (
   paragraphs = entries.map(((day, outcome)) => {
     fields = match outcome {
       :hard => "Action: failed\nStatus: 5.1.1"
-      :soft => "Action: delayed"
+      :soft => soft_bounce
       :delivered => "Action: delivered"
     }
 
@@ -416,7 +412,7 @@ test "no status part is passed over in silence, wherever it is" (depths: List<De
   var message = "Date: 2 Mar 2026 09:00 GMT\nContent-Type: multipart/report; boundary=B\n"
   for index, depth in depths {
     var part =
-      "Content-Type: message/delivery-status\n\nFinal-Recipient: u{index}@x\nAction: delayed\n"
+      "Content-Type: message/delivery-status\n\nFinal-Recipient: u{index}@x\n{soft_bounce}\n"
     for level in 0..depth {
       part =
         "Content-Type: multipart/mixed; boundary=N{level}\n\n--N{level}\n{part}\n--N{level}--\n"
@@ -439,4 +435,28 @@ test "any report can hide a message after its end, but other mail gets no notice
   expect summary(hiding.replace("--B\n", "")) == "hidden_message\ndamaged"
   expect summary(hiding.replace("delivery-status", "other")) == "not_a_report"
   expect summary(hiding.replace("--B--", "")) == ann_bounced
+}
+
+test "a delay warning gives no finding, whatever its status" {
+  status = each("\nStatus: 4.2.2", "\nStatus: 5.2.2", "\nStatus: 5.1.1", "\nStatus: 2.0.0", "")
+  expect edited("failed\nStatus: 5.1.1", "Delayed{status}") == ""
+}
+
+test "a delay warning is skipped for the same faults as a bounce" {
+  warning = postfix_bounce.replace("Action: failed", "Action: delayed")
+  expect summary(warning.replace("ann@example.com", "ann")) == "no_address"
+  expect summary(warning.replace("Mar 2026", "never")) == "no_time"
+  expect summary(warning.replace("2026", "2099")) == "in_the_future"
+  expect summary("{warning}From nobody\n") == "hidden_message"
+}
+
+test "a warning is milder than any bounce, and a delivery is milder still" {
+  (other, found) = each(
+    ("Action: failed\nStatus: 5.1.1", ""),
+    (soft_bounce, ""),
+    ("Action: delivered", "ann@x delivered  2026-03-02T09:00:00Z"),
+  )
+  (first, second) = each((other, "Action: delayed"), ("Action: delayed", other))
+  paragraphs = [first, second].map(fields => "Final-Recipient: ann@x\n{fields}")
+  expect summary(report_of(paragraphs)) == found
 }

@@ -28,6 +28,10 @@ fn mail(id: Str, day: Int, address: Str, status: Str) -> Text {
     """
 }
 
+fn warning(id: Str, day: Int, address: Str) -> Text {
+  mail(id, day, address, "4.4.1").replace("failed", "delayed")
+}
+
 fn with_tool(scene: fn()) {
   bounces = mail("b1", 1, "bob@x", "4.2.2")
     + mail("a1", 1, "ann@x", "5.1.1")
@@ -231,7 +235,6 @@ test "a mailbox of several servers' reports cites each by its own id" with scena
     expect run.stdout.lines().filter_map(line => line.cut_text(", real ").1) == [
       "#4 <20260302090005.4B7Qx21ZtRz9sWC@lists.example>",
       "#4 <20260302090005.4B7Qx21ZtRz9sWC@lists.example>",
-      "#5 <202603031315.623DF2kq004711@relay.example>",
       "#2 <E1vxi7Q-000000004Xy-2abc@mx.example.net>",
       "#3 <69a94610.050a0220.1f2e3d.4c5b.GMR@mx.webmail.example>",
       "#1 <3f9a6c1e-8b2d-4e7f-a5c0-1d2e3f4a5b6c@EX01.office.example>",
@@ -239,7 +242,6 @@ test "a mailbox of several servers' reports cites each by its own id" with scena
     expect run_command("list states").stdout == """
       ann@example.com\tretry\t1
       bob@example.com\tretry\t0
-      cy@example.org\tretry\t0
       di@example.org\tactive\t0
       ed@example.net\tretry\t1
       flo@webmail.example\tretry\t1
@@ -251,15 +253,21 @@ test "a mailbox of several servers' reports cites each by its own id" with scena
 
 type Person = ann | bob
 type Day = Int where 1 <= it <= 9
-type Kind = Int where 0 <= it <= 5
+type Kind = Int where 0 <= it <= 6
 type Letter { to: Person, day: Day, kind: Kind, is_in_second_box: Bool }
 type Letters = List<Letter> where it.size <= 24
 
-// Most are hard, so that the upper rungs are reached.
+// Most are hard, so that the upper rungs are reached. The model passes over a delay warning.
 table status_of(kind: Kind) -> Str {
   4    => "4.2.2"
   5    => "2.0.0"
+  6    => "delayed"
   else => "5.1.1"
+}
+
+fn Letter.entry(self, id: Str) -> Text {
+  (address, status) = ("{@to.name}@x", status_of(@kind))
+  if status == "delayed" { warning(id, @day, address) } else { mail(id, @day, address, status) }
 }
 
 // What the report says of one person, with a window of 3 days, worked out from README.md.
@@ -305,8 +313,7 @@ test "the whole report matches a simple model, and separate runs end the same" (
     with scenarios {
   var boxes: List<Text> = ["", ""]
   for index, letter in letters {
-    entry = mail(index.zero_pad(2), letter.day, "{letter.to.name}@x", status_of(letter.kind))
-    boxes[if letter.is_in_second_box { 1 } else { 0 }].add(entry)
+    boxes[if letter.is_in_second_box { 1 } else { 0 }].add(letter.entry(index.zero_pad(2)))
   }
 
   paragraphs = Person.all.map(person => model_paragraph(person, letters))
@@ -347,15 +354,19 @@ test "a message with no id is cited by its position, which leaves out a folder's
 
 
     """
-  bare = mail("a1", 1, "ann@x", "").replace("Message-ID", "X-Id").replace("failed", "delayed")
+  bounce = mail("a1", 1, "ann@x", "4.4.7")
+  delivery = mail("a2", 2, "ann@x", "").replace("failed", "delivered")
+  bare = (bounce + delivery).replace("Message-ID", "X-Id")
   with_tool(() => {
     write_file("folder", folder_data + bare)
     expect run_command("update states folder").stdout == """
-      ann@x: active -> retry, count 0
+      ann@x: active -> active, count 0
         active -> retry: a soft bounce
-          2001-03-01T09:00:00Z soft bounce, folder #1
+          2001-03-01T09:00:00Z soft bounce 4.4.7, folder #1
+        retry -> active: a delivery
+          2001-03-02T09:00:00Z delivery, folder #2
 
-      1 message read, 1 recipient moved
+      2 messages read, 1 recipient moved
 
       """
   })
@@ -437,7 +448,8 @@ test "only the last entry of a mailbox has to end in an empty line" with scenari
     Content-Type: message/delivery-status
 
     Final-Recipient: rfc822; ann@x
-    Action: delayed
+    Action: failed
+    Status: 4.4.7
 
     """
   with_tool(() => {
@@ -450,7 +462,8 @@ test "only the last entry of a mailbox has to end in an empty line" with scenari
 }
 
 test "a long Message-ID isn't saved in full for each recipient" with scenarios {
-  others = List.filled_by(49, i => "\nFinal-Recipient: u{i}@x\nAction: delayed\n").join("")
+  others =
+    List.filled_by(49, i => "\nFinal-Recipient: u{i}@x\nAction: failed\nStatus: 4.4.7\n").join("")
   entry = mail("a".repeat(20_000), 1, "ann@x", "5.1.1").replace("5.1.1\n", "5.1.1\n{others}")
   with_tool(() => {
     write_file("long", entry)
@@ -489,7 +502,8 @@ test "a second status part isn't dropped without a word" with scenarios {
     Content-Type: message/delivery-status
 
     Final-Recipient: rfc822; bob@x
-    Action: delayed
+    Action: failed
+    Status: 4.4.7
 
     --B--
     """
@@ -594,5 +608,60 @@ test "each message counts, or else the report that hides it is listed once" (
     expect skipped.join("\n") == notices.join("\n")
     expect run.exit_code == if notices.is_empty() { 0 } else { 1 }
     expect run_command("list states").stdout == listing
+  })
+}
+
+// Adds another recipient's fields to a report.
+fn also(entry: Str, address: Str, action: Str, status: Str) -> Text {
+  fields = "Final-Recipient: rfc822; {address}\nAction: {action}\nStatus: {status}\n"
+  entry.replace("--B--", "{fields}\n--B--")
+}
+
+test "warnings don't keep a dead address in backoff, or put a live one there" with scenarios {
+  var last = warning("m5", 16, "ann@x")
+  last = also(also(last, "cy@x", "failed", "5.1.1"), "cy@x", "delayed", "4.4.1")
+  last = also(also(last, "di@x", "delayed", "4.4.1"), "di@x", "delivered", "2.0.0")
+  mailbox = also(warning("m1", 2, "ann@x"), "bob@x", "delayed", "4.4.1")
+    + mail("m2", 4, "ann@x", "5.1.1")
+    + also(warning("m3", 9, "ann@x"), "bob@x", "delayed", "4.4.1")
+    + mail("m4", 11, "ann@x", "5.1.1")
+    + last
+    + mail("m6", 18, "ann@x", "5.1.1")
+  with_tool(() => {
+    write_file("in", mailbox)
+    run = run_command("update states in")
+    expect run.exit_code == 0
+    expect run.stdout.ends_with("""
+        backoff -> suspended: 3 hard bounces in a row within the window
+          2001-03-04T09:00:00Z hard bounce 5.1.1, in #2 <m2@mx>
+          2001-03-11T09:00:00Z hard bounce 5.1.1, in #4 <m4@mx>
+          2001-03-18T09:00:00Z hard bounce 5.1.1, in #6 <m6@mx>
+
+      6 messages read, 1 recipient moved
+
+      """)
+    expect run_command("list states").stdout == "ann@x\tsuspended\t3\ndi@x\tactive\t0\n"
+  })
+}
+
+test "a run of only warnings leaves the states as they were, even with another window" (
+  letters: Letters,
+  warned: Letters,
+) with scenarios {
+  var earlier = "", warnings = ""
+  for index, letter in letters { earlier.add(letter.entry("{index}")) }
+  for index, letter in warned {
+    warnings.add(warning("{index}", letter.day, "{letter.to.name}@x"))
+  }
+
+  files = [("earlier", earlier.bytes), ("warnings", warnings.bytes)]
+  scenarios.run(main, autostart: false, files: files, () => {
+    _ = run_command("update states earlier --window 2d")
+    saved = read_file("states")
+    expect run_command("update states warnings") == CommandResult {
+      stdout: "{warned.size.with_noun("message", "messages")} read, 0 recipients moved\n",
+    }
+
+    expect read_file("states") == saved
   })
 }
