@@ -12,8 +12,10 @@ saves the new states, and reports who moved and because of which messages.
 | suspended | 3 hard bounces in a row within the window |
 | quarantined | 4 hard bounces in a row within the window |
 
-A bounce is hard if it failed with a 5.x.x status, and soft if it failed with 4.x.x. A delay
-warning isn't a bounce, and changes nothing.
+A bounce is soft if it failed with a 4.x.x status, or if the post was refused: 5.2.2 (mailbox full),
+5.2.3 or 5.3.4 (message too large), or any 5.7.x (policy). It's hard with any other 5.x.x.
+
+A delay warning isn't a bounce, and changes nothing.
 The count is the number of hard bounces in a row, within the window of the latest.
 
 ## Running it

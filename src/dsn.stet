@@ -39,8 +39,14 @@ table Verdict | outcome: Outcome? {
   delivered   | :delivered
 }
 
+// Whether this status is for a full mailbox, a message that's too large or a policy. Those refuse
+// the post, and don't show that the address is dead.
+fn is_refusal(status: Str) -> Bool {
+  status is "5.2.2" | "5.2.3" | "5.3.4" or status.starts_with("5.7.")
+}
+
 // `class` is the first digit of the status.
-table verdict_of(action: Str, class: u8?) -> Verdict? {
+table verdict_by_class(action: Str, class: u8?) -> Verdict? {
   "failed"                               | some('5')         => :hard
   "failed"                               | some('4')         => :soft
   "delayed"                              | _                 => :warning
@@ -48,21 +54,26 @@ table verdict_of(action: Str, class: u8?) -> Verdict? {
   _                                      | _                 => none
 }
 
-// Only a permanent failure is ever held against an address as a hard bounce.
-claim every action: Str, class: u8? {
-  (verdict_of(action, class)?.outcome == :hard) == (action == "failed" and class == '5')
-}
+fn verdict_of(action: Str, status: Str) -> Verdict? {
+  spec class = status.bytes.first()
+  spec is_about_the_post =
+    status == "5.2.2" or status == "5.2.3" or status == "5.3.4" or status.starts_with("5.7.")
 
-// Only a success ever releases an address.
-claim every action: Str, class: u8? {
-  if verdict_of(action, class)?.outcome == :delivered {
+  // Only a permanent failure of the address itself is ever held against it as a hard bounce.
+  claim (result?.outcome == :hard)
+    == (action == "failed" and class == '5' and not is_about_the_post)
+  claim (result?.outcome == :soft) == (action == "failed" and (class == '4' or is_about_the_post))
+
+  // Only a success ever releases an address.
+  claim if result?.outcome == :delivered {
     action is "delivered" | "relayed" | "expanded" and class is none | some('2')
   }
-}
 
-// A delay is understood whatever its status, and gives the ladder nothing to act on.
-claim every class: u8? {
-  verdict_of("delayed", class) is some(verdict) and verdict.outcome is none
+  // A delay is understood whatever its status, and gives the ladder nothing to act on.
+  claim if action == "delayed" { result is some(verdict) and verdict.outcome is none }
+
+  verdict = try verdict_by_class(action, status.bytes.first())
+  if verdict == :hard and is_refusal(status) { :soft } else { verdict }
 }
 
 // Puts a space in place of each comment. Comments nest, and don't begin in a quoted string. In
@@ -105,10 +116,11 @@ fn status_in(fields: mime.Headers) -> Text {
 // A status that's garbled or repeated can't decide the outcome, but it can still contradict it.
 fn verdict_in(fields: mime.Headers) -> Verdict? {
   action = first_word(fields.get("action") else [])
-  verdict = try verdict_of(action, status_in(fields).bytes.first())
+  verdict = try verdict_of(action, status_in(fields))
   for value in fields.get_all("status") {
-    class = first_word(value).bytes.first() else continue
-    if class.is_digit() and verdict_of(action, class) != verdict { return none }
+    status = first_word(value)
+    class = status.bytes.first() else continue
+    if class.is_digit() and verdict_of(action, status) != verdict { return none }
   }
 
   verdict

@@ -460,3 +460,28 @@ test "a warning is milder than any bounce, and a delivery is milder still" {
   paragraphs = [first, second].map(fields => "Final-Recipient: ann@x\n{fields}")
   expect summary(report_of(paragraphs)) == found
 }
+
+test "a permanent failure is soft just if the post was refused" {
+  (subject, detail) = (each(0..=8), each(0, 1, 2, 3, 4, 10, 20, 26, 606))
+  status = "5.{subject}.{detail}"
+  kind = if subject == 7 or (subject, detail) is (2, 2) | (2, 3) | (3, 4) { "soft" } else { "hard" }
+  expect edited("Status: 5.1.1", "Status: {status}")
+    == "ann@example.com {kind} {status} 2026-03-02T09:00:05Z"
+}
+
+test "a code that only looks like a refusal's is hard, or makes no sense" {
+  status = each("5.70.1", "5.17.1", "5.22.2")
+  expect edited("Status: 5.1.1", "Status: {status}") == ann_bounced.replace("5.1.1", status)
+  expect edited("Status: 5.1.1", "Status: {each("5.7", "5.7.", "5.7.x", "5.7.1.1")}")
+    == "no_outcome"
+  expect edited("failed\nStatus: 5.1.1", "delivered\nStatus: 5.7.1") == "no_outcome"
+}
+
+test "a refusal contradicts a hard status, but not a soft one" {
+  expect edited(
+    "Status: 5.1.1",
+    each("Status: 5.7.1\nStatus: 5.1.1", "Status: 5.1.1\nStatus: 5.7.1"),
+  ) == "no_outcome"
+  expect edited("Status: 5.1.1", "Status: 5.2.2\nStatus: 4.2.2")
+    == "ann@example.com soft 5.2.2 2026-03-02T09:00:05Z"
+}

@@ -253,7 +253,7 @@ test "a mailbox of several servers' reports cites each by its own id" with scena
 
 type Person = ann | bob
 type Day = Int where 1 <= it <= 9
-type Kind = Int where 0 <= it <= 6
+type Kind = Int where 0 <= it <= 7
 type Letter { to: Person, day: Day, kind: Kind, is_in_second_box: Bool }
 type Letters = List<Letter> where it.size <= 24
 
@@ -262,6 +262,7 @@ table status_of(kind: Kind) -> Str {
   4    => "4.2.2"
   5    => "2.0.0"
   6    => "delayed"
+  7    => "5.7.1"
   else => "5.1.1"
 }
 
@@ -275,13 +276,14 @@ fn model_paragraph(person: Person, letters: [Letter]) -> Text {
   names: List<Text> = ["active", "retry", "backoff", "suspended", "quarantined"]
   var rung = 0, moves = "", bounces = List<(Int, Text)>(), hard = List<(Int, Text)>()
   for day in 1..=9 {
-    for (status, words) in [
+    for (statuses, words) in [
       ("5.1.1", "hard bounce"),
-      ("4.2.2", "soft bounce"),
+      ("4.2.2 5.7.1", "soft bounce"),
       ("2.0.0", "delivery"),
     ] {
       for index, letter in letters {
-        if letter.to != person or letter.day != day or status_of(letter.kind) != status { continue }
+        status = status_of(letter.kind)
+        if letter.to != person or letter.day != day or not statuses.contains(status) { continue }
         number =
           letters[..index + 1].count(other => other.is_in_second_box == letter.is_in_second_box)
         place = "{if letter.is_in_second_box { "two" } else { "one" }} #{number}"
@@ -663,5 +665,25 @@ test "a run of only warnings leaves the states as they were, even with another w
     }
 
     expect read_file("states") == saved
+  })
+}
+
+test "four refusals of the post stop at backoff" with scenarios {
+  status = each("5.7.1", "5.7.26", "5.2.2", "5.2.3", "5.3.4")
+  with_tool(() => {
+    write_file("in", List.filled_by(4, i => mail("m{i + 1}", i + 2, "ann@x", status)).join(""))
+    expect run_command("update states in") == CommandResult {
+      stdout: """
+        ann@x: active -> backoff, count 0
+          active -> retry: a soft bounce
+            2001-03-02T09:00:00Z soft bounce {status}, in #1 <m1@mx>
+          retry -> backoff: 2 bounces in a row within the window
+            2001-03-02T09:00:00Z soft bounce {status}, in #1 <m1@mx>
+            2001-03-03T09:00:00Z soft bounce {status}, in #2 <m2@mx>
+
+        4 messages read, 1 recipient moved
+
+        """,
+    }
   })
 }
