@@ -21,7 +21,7 @@
 - "failed" is soft with 4.x.x, 5.2.2, 5.2.3, 5.3.4 or 5.7.x, and hard with any other 5.x.x.
 - With the Status 5.0.0 alone, a Diagnostic-Code that begins with `smtp;`, a three-digit reply, a
   space or hyphen and one of those soft 5.x.x codes makes the bounce soft, and it's cited with that
-  code. `smtp;` may be in any case, with or without spaces after it.
+  code. `smtp;` may be in any case, with or without spaces after it, and a fold is one space.
 - What an earlier version recorded stays as it was recorded, even a warning or a hard 5.7.1, and
   feeding those messages again changes nothing.
 - Each rung takes one more bounce, and the window is 30 days unless it's set.

@@ -13,10 +13,12 @@ saves the new states, and reports who moved and because of which messages.
 | quarantined | 4 hard bounces in a row within the window |
 
 A bounce is soft if it failed with a 4.x.x status, or if the post was refused: 5.2.2 (mailbox full),
-5.2.3 or 5.3.4 (message too large), or any 5.7.x (policy). It's hard with any other 5.x.x.
+5.2.3 or 5.3.4 (message too large), or any 5.7.x (policy). It's hard with any other 5.x.x. If
+the status is just 5.0.0 and the Diagnostic-Code begins with a refusal's code, as in
+`smtp; 550-5.7.1 Blocked`, the bounce is soft and is cited with that code.
 
-A delay warning isn't a bounce, and changes nothing.
-The count is the number of hard bounces in a row, within the window of the latest.
+A delay warning isn't a bounce, and changes nothing. The count is the number of hard bounces in a
+row, within the window of the latest.
 
 ## Running it
 `stet build` writes the program to tmp/main.

@@ -104,21 +104,44 @@ fn first_word(value: [u8]) -> Text {
   (without_comments(value.utf8_lossy()).words().first() else "").lower_ascii()
 }
 
-fn status_in(fields: mime.Headers) -> Text {
-  code = first_word(fields.get("status") else [])
-  numbers = code.split('.').list()
-  is_code = numbers.size == 3
+fn is_code(word: Str) -> Bool {
+  numbers = word.split('.').list()
+  numbers.size == 3
     and numbers[0].size == 1
     and numbers.all(number => number.parse_digits(10) is not none)
-  if is_code { code } else { "" }
+}
+
+fn status_in(fields: mime.Headers) -> Text {
+  code = first_word(fields.get("status") else [])
+  if is_code(code) { code } else { "" }
+}
+
+const in_a_word = ascii_set_where(c => c.is_digit() or c.is_letter() or c == '.')
+
+// The refusal's code in a Diagnostic-Code that begins like "smtp; 550-5.7.1 Blocked".
+fn diagnosed_refusal(fields: mime.Headers) -> Text? {
+  field =
+    try fields.fields().first_where(field => field.name.equals_no_case_ascii("diagnostic-code"))
+  value = field.value.trim().split('\n').map(line => line.trim()).join(" ")  // A fold is one space.
+  (kind, some(rest)) = value.cut(';') else return none
+  reply = rest.trim_start()
+  if not kind.equals_no_case_ascii("smtp") or reply.size < 4 { return none }
+  if reply[..3].parse_digits(10) is none or reply[3] is not ' ' | '-' { return none }
+  code = (try reply[4..reply.skip(4, in_a_word)].utf8()).trim_suffix(".")
+  if is_code(code) and is_refusal(code) { code } else { none }
+}
+
+// Some servers give 5.0.0 for every failure, and leave the reason to the Diagnostic-Code.
+fn explained(status: Str, refusal: Text?) -> Text {
+  if status == "5.0.0" and refusal is some(code) { code } else { status }
 }
 
 // A status that's garbled or repeated can't decide the outcome, but it can still contradict it.
-fn verdict_in(fields: mime.Headers) -> Verdict? {
+fn verdict_in(fields: mime.Headers, refusal: Text?) -> Verdict? {
   action = first_word(fields.get("action") else [])
-  verdict = try verdict_of(action, status_in(fields))
+  verdict = try verdict_of(action, explained(status_in(fields), refusal))
   for value in fields.get_all("status") {
-    status = first_word(value)
+    status = explained(first_word(value), refusal)
     class = status.bytes.first() else continue
     if class.is_digit() and verdict_of(action, status) != verdict { return none }
   }
@@ -202,9 +225,10 @@ fn read_recipient(fields: mime.Headers, report_time: Moment?) -> Entry {
   if once_for_each_recipient.any(name => fields.get_all(name).size > 1) { fail Problem.damaged }
 
   address = recipient_in(fields) else fail Problem.no_address
-  verdict = verdict_in(fields) else fail Problem.no_outcome
+  refusal = diagnosed_refusal(fields)
+  verdict = verdict_in(fields, refusal) else fail Problem.no_outcome
   at = time_in(fields, "last-attempt-date") else report_time else fail Problem.no_time
-  Entry { address, at, verdict, status: status_in(fields) }
+  Entry { address, at, verdict, status: explained(status_in(fields), refusal) }
 }
 
 fn Entry.finding(self) -> Finding? {

@@ -485,3 +485,52 @@ test "a refusal contradicts a hard status, but not a soft one" {
   expect edited("Status: 5.1.1", "Status: 5.2.2\nStatus: 4.2.2")
     == "ann@example.com soft 5.2.2 2026-03-02T09:00:05Z"
 }
+
+fn diagnosed(status: Str, diagnostic: Str) -> Text {
+  fields = "Action: failed\nStatus: {status}\nDiagnostic-Code: {diagnostic}"
+  summary(report_of(["Final-Recipient: ann@x\n{fields}"])).trim_suffix(" 2026-03-02T09:00:00Z")
+}
+
+test "5.0.0 is soft if the Diagnostic-Code begins with a refusal, and is cited with its code" {
+  start = each("smtp; 550-", "smtp; 552 ", "SMTP;550 ", "smtp;\n\t550\n ", "\n smtp; 550\n\t")
+  code = each("5.2.2", "5.2.3", "5.3.4", "5.7.1", "5.7.26")
+  end = each("", " Blocked", ": Blocked", ". Sorry", "\n550 5.1.1 Bye")
+  expect diagnosed("5.0.0 (permanent failure)", "{start}{code}{end}") == "ann@x soft {code}"
+}
+
+test "5.0.0 is hard with any other Diagnostic-Code" {
+  diagnostic = each(
+    "smtp; 550 5.1.1 No such user, see section 5.7.1",
+    "smtp; 550 Blocked 5.7.1",
+    "smtp; 452 4.2.2 Over quota",
+    "smtp; 552 5.2.20",
+    "smtp; 550 5.7.1.9 is listed",
+    "smtp; 550 5.7.1x",
+    "smtp; 550 5.7.",
+    "smtp; 5.7.1",
+    "smtp; 55 5.7.1",
+    "smtp; 5500 5.7.1",
+    "smtp; 55x 5.7.1",
+    "smtp; 550:5.7.1",
+    "smtp; 550  5.7.1",
+    "smtp; 550 ",
+    "smtp; 55é",
+    "smtp;",
+    "x-local; 550 5.7.1",
+    "550 5.7.1",
+    "",
+  )
+  expect diagnosed("5.0.0", diagnostic) == "ann@x hard 5.0.0"
+}
+
+test "the Diagnostic-Code matters for no other status" {
+  expect diagnosed("5.1.1", "smtp; 550 5.7.1 Blocked") == "ann@x hard 5.1.1"
+  expect diagnosed("5.0.1", "smtp; 550 5.7.1 Blocked") == "ann@x hard 5.0.1"
+  expect diagnosed("4.0.0", "smtp; 550 5.7.1 Blocked") == "ann@x soft 4.0.0"
+  expect diagnosed("5.7.1", "smtp; 550 5.1.1 No such user") == "ann@x soft 5.7.1"
+  expect diagnosed("550", "smtp; 550 5.7.1 Blocked") == "no_outcome"
+}
+
+test "a repeated 5.0.0 doesn't contradict its own Diagnostic-Code" {
+  expect diagnosed("5.0.0\nStatus: 5.0.0", "smtp; 550 5.7.1 Blocked") == "ann@x soft 5.7.1"
+}

@@ -687,3 +687,26 @@ test "four refusals of the post stop at backoff" with scenarios {
     }
   })
 }
+
+test "each recipient of a report is judged by their own status and Diagnostic-Code" with scenarios {
+  cases: List<(Text, Text, Text)> = [
+    ("b", "5.2.3", "soft bounce 5.2.3"),
+    ("c", "5.3.4", "soft bounce 5.3.4"),
+    ("d", "5.7.26", "soft bounce 5.7.26"),
+    ("e", "5.2.1", "hard bounce 5.2.1"),
+    ("f", "5.2.20", "hard bounce 5.2.20"),
+    ("g", "5.0.0\nDiagnostic-Code: smtp; 550-5.7.1 Blocked", "soft bounce 5.7.1"),
+    ("h", "5.0.0\nDiagnostic-Code: smtp; 552 5.2.2 Over quota", "soft bounce 5.2.2"),
+    ("i", "5.0.0\nDiagnostic-Code: smtp; 550 5.1.1 No such user, see 5.7.1", "hard bounce 5.0.0"),
+    ("j", "5.1.1\nDiagnostic-Code: smtp; 550 5.7.1 Blocked", "hard bounce 5.1.1"),
+  ]
+  var entry = mail("m1", 2, "a@x", "5.2.2")
+  for (name, status, _) in cases { entry = also(entry, "{name}@x", "failed", status) }
+  with_tool(() => {
+    write_file("in", entry)
+    lines = run_command("update states in").stdout.lines().filter_map(line => line.cut_text("Z ").1)
+    expect lines.join("\n")
+      == "soft bounce 5.2.2, in #1 <m1@mx>"
+        + cases.map(((_, _, cited)) => "\n{cited}, in #1 <m1@mx>").join("")
+  })
+}
