@@ -16,8 +16,9 @@ pub table Problem | message: Str {
   in_the_future   | "a recipient's outcome is dated in the future"
 }
 
-// `status` is a code such as 5.1.1, or empty if the report has none.
-pub data Finding { address: Text, attempt: Attempt, status: Text }
+// `status` is a code such as 5.1.1, or empty if the report has none. `former` is the attempt that
+// earlier versions found for this address in the same report, or else `attempt`.
+pub data Finding { address: Text, attempt: Attempt, status: Text, former: Attempt }
 
 // An id is kept for every recipient in its report, so it's limited to RFC 5322's longest line.
 const max_id_bytes = 998
@@ -136,14 +137,24 @@ fn explained(status: Str, refusal: Text?) -> Text {
   if status == "5.0.0" and refusal is some(code) { code } else { status }
 }
 
+// Earlier versions went by the class alone, and took a warning for a soft bounce. That's how their
+// states have a report, so it's how to tell whether they've counted it.
+type Rules = current | former
+
+fn Rules.judge(self, action: Str, status: Str, refusal: Text?) -> Verdict? {
+  if self == :current { return verdict_of(action, explained(status, refusal)) }
+  verdict = try verdict_by_class(action, status.bytes.first())
+  if verdict == :warning { :soft } else { verdict }
+}
+
 // A status that's garbled or repeated can't decide the outcome, but it can still contradict it.
-fn verdict_in(fields: mime.Headers, refusal: Text?) -> Verdict? {
+fn verdict_in(fields: mime.Headers, refusal: Text?, rules: Rules) -> Verdict? {
   action = first_word(fields.get("action") else [])
-  verdict = try verdict_of(action, explained(status_in(fields), refusal))
+  verdict = try rules.judge(action, status_in(fields), refusal)
   for value in fields.get_all("status") {
-    status = explained(first_word(value), refusal)
+    status = first_word(value)
     class = status.bytes.first() else continue
-    if class.is_digit() and verdict_of(action, status) != verdict { return none }
+    if class.is_digit() and rules.judge(action, status, refusal) != verdict { return none }
   }
 
   verdict
@@ -220,21 +231,18 @@ const once_for_each_recipient: List<Text> = ["final-recipient", "original-recipi
 // What one recipient's fields say.
 data Entry { address: Text, at: Moment, verdict: Verdict, status: Text }
 
-fn read_recipient(fields: mime.Headers, report_time: Moment?) -> Entry {
+fn read_recipient(fields: mime.Headers, report_time: Moment?, rules: Rules) -> Entry {
   // If recipients have run together, there's no telling whose outcome is whose.
   if once_for_each_recipient.any(name => fields.get_all(name).size > 1) { fail Problem.damaged }
 
   address = recipient_in(fields) else fail Problem.no_address
   refusal = diagnosed_refusal(fields)
-  verdict = verdict_in(fields, refusal) else fail Problem.no_outcome
+  verdict = verdict_in(fields, refusal, rules) else fail Problem.no_outcome
   at = time_in(fields, "last-attempt-date") else report_time else fail Problem.no_time
   Entry { address, at, verdict, status: explained(status_in(fields), refusal) }
 }
 
-fn Entry.finding(self) -> Finding? {
-  attempt = Attempt { at: @at, outcome: try @verdict.outcome }
-  Finding { address: @address, attempt, status: @status }
-}
+fn Entry.attempt(self) -> Attempt? { Attempt { at: @at, outcome: try @verdict.outcome } }
 
 fn is_about_a_recipient(fields: mime.Headers) -> Bool {
   once_for_each_recipient.any(name => fields.get(name) is not none)
@@ -275,6 +283,24 @@ fn one_for_each_address(take entries: List<Entry>) -> List<Entry> {
   entries
 }
 
+// The attempt that earlier versions found for each address, unless they read these fields alike.
+// Its time may differ from today's, since another of the address's entries may have stood for it.
+fn former_attempts(
+  groups: [mime.Headers],
+  report_time: Moment?,
+  entries: [Entry],
+) -> Map<Text, Attempt> {
+  may_differ = entries.any(entry => entry.verdict == :warning or is_refusal(entry.status))
+    or groups.any(fields => fields.get_all("status").size > 1)
+  if not may_differ { return Map() }
+
+  former =
+    groups.filter_map(fields => read_recipient(fields, report_time, :former) catch _ { none })
+  Map.of_pairs(
+    one_for_each_address(former).filter_map(entry => (entry.address, try entry.attempt()))
+  )
+}
+
 // A separator that the mailbox's reader passed over leaves the next message after this one's end.
 fn may_hide_a_message(message: mime.Part) -> Bool {
   if not message.is_multipart { return false }
@@ -311,14 +337,30 @@ pub fn read(bytes: [u8], now: Moment, is_unfinished: Bool = false) -> Report {
   if parts.size > 1 { problems.push(:several_parts) }
   for fields in groups {
     if not is_about_a_recipient(fields) { continue }
-    entries.push(read_recipient(fields, report_time)) catch problem {
+    entries.push(read_recipient(fields, report_time, :current)) catch problem {
       problems.push_unique(problem)
     }
   }
 
-  // This comes last, so that which entry stands for an address doesn't depend on when it's read.
-  entries = one_for_each_address(entries)
-  due = entries.filter(entry => entry.at <= now + clock_slack)
-  if due.size < entries.size { problems.push(:in_the_future) }
-  Report { message_id, findings: due.filter_map(entry => entry.finding()), problems }
+  formerly = former_attempts(groups, report_time, entries)
+  var findings = List<Finding>()
+  for entry in one_for_each_address(entries) {
+    former = formerly.get(entry.address)
+
+    // This comes last, so that which entry stands for an address doesn't depend on when it's read.
+    // A warning's report is listed just when earlier versions listed it.
+    at = if entry.verdict == :warning and former is some(listed) { listed.at } else { entry.at }
+    if at > now + clock_slack {
+      problems.push_unique(:in_the_future)
+    } else if entry.attempt() is some(attempt) {
+      findings.push(Finding {
+        address: entry.address,
+        attempt,
+        status: entry.status,
+        former: former else attempt,
+      })
+    }
+  }
+
+  Report { message_id, findings, problems }
 }
