@@ -23,7 +23,8 @@
   space or hyphen and one of those soft 5.x.x codes makes the bounce soft, and it's cited with that
   code. `smtp;` may be in any case, with or without spaces after it, and a fold is one space.
 - What an earlier version recorded stays as it was recorded, even a warning or a hard 5.7.1, and
-  feeding those messages again changes nothing.
+  feeding those messages again changes nothing. A bounce is passed over if that version would have
+  found it in its states, or no later than their delivery, judging it as it did then.
 - Each rung takes one more bounce, and the window is 30 days unless it's set.
 - Each report counts by itself, even if several are about one mailing.
 - A step is one message's outcome for one recipient. Steps are taken in time order. At the same

@@ -72,6 +72,12 @@ Then run `update` again. The message takes its place in time order, and nothing 
 message that's hidden in other mail gets no such notice, and nor does one that's hidden in a report
 with no closing boundary.
 
+### States from an earlier version
+Earlier versions took a delay warning for a soft bounce, and every 5.x.x for a hard one. Their states
+still load, what they recorded stays as it was recorded, and feeding the same messages again changes
+nothing. So a 5.7.1 that's recorded as hard can still be part of a run that suspends an address. To
+have those messages judged anew, feed the mailboxes to a new file of states.
+
 ## Limits
 - Reports aren't authenticated, so anyone who can put mail in these mailboxes can move a recipient.
 - Soft bounces alone can put a live address in backoff, and one between hard bounces keeps a dead

@@ -4,20 +4,24 @@ import system
 import extra/mbox
 import ./dsn
 import ./history { Citation, Event }
+import ./inherited { Reading }
 
 pub data Skipped { message: Citation, problem: dsn.Problem }
 
 pub data Batch {
-  events: Map<Text, List<Event>> = Map(),
+  events: Map<Text, List<Reading>> = Map(),
   skipped: List<Skipped> = [],
   message_count: Int = 0,
 }
 
-spec fn Batch.events_of(self, address: Text) -> [Event] { @events.get(address) else [] }
+spec fn Batch.events_of(self, address: Text) -> [Reading] { @events.get(address) else [] }
 
-spec fn events_in(findings: [dsn.Finding], address: Text, message: Citation) -> [Event] {
+spec fn events_in(findings: [dsn.Finding], address: Text, message: Citation) -> [Reading] {
   own = findings.filter(found => found.address == address)
-  own.map(found => Event { attempt: found.attempt, status: found.status, message })
+  own.map(found => {
+    event = Event { attempt: found.attempt, status: found.status, message }
+    Reading { event, former: found.former }
+  })
 }
 
 fn Batch.add(edit self, report: dsn.Report, mailbox: Str, number: Int) {
@@ -42,7 +46,7 @@ fn Batch.add(edit self, report: dsn.Report, mailbox: Str, number: Int) {
     }
 
     event = Event { attempt: found.attempt, status: found.status, message }
-    @events.get_or_insert(found.address, []).push(event)
+    @events.get_or_insert(found.address, []).push(Reading { event, former: found.former })
   }
 }
 

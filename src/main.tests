@@ -710,3 +710,89 @@ test "each recipient of a report is judged by their own status and Diagnostic-Co
         + cases.map(((_, _, cited)) => "\n{cited}, in #1 <m1@mx>").join("")
   })
 }
+
+// A step as earlier versions saved it, on a day of March 2001.
+fn old_step(id: Str, day: Int, outcome: Str, status: Str, state: Str) -> Text {
+  attempt = `{"at":"2001-03-` + day.zero_pad(2) + `T09:00:00.000Z","outcome":"` + outcome + `"}`
+  message = `{"id":"` + id + `@mx","mailbox":"in","number":1}`
+  event = `{"attempt":` + attempt + `,"status":"` + status + `","message":` + message + "}"
+  `{"event":` + event + `,"state":"` + state + `"}`
+}
+
+// Each recipient has an address, steps and a count.
+fn old_states(recipients: [(Text, List<Text>, Int)]) -> Text {
+  entries = recipients.map(((address, steps, count)) => {
+    "\"{address}\":\{\"steps\":[{steps.join(",")}],\"count\":{count}}"
+  })
+
+  `{"recipients":{` + entries.join(",") + "}}\n"
+}
+
+const explained_status = "5.0.0\nDiagnostic-Code: smtp; 550 5.7.1 Blocked"
+
+test "old states stay as they were recorded, until a new file has their mail judged anew"
+    with scenarios {
+  states = old_states([
+    ("ann@x", [old_step("m1", 2, "hard", "5.7.1", "retry")], 1),
+    ("bob@x", [old_step("m1", 2, "soft", "4.4.1", "retry")], 0),
+    (
+      "cy@x",
+      [
+        old_step("m1", 2, "hard", "5.2.2", "retry"),
+        old_step("m2", 3, "hard", "5.2.2", "backoff"),
+        old_step("m3", 4, "hard", "5.2.2", "suspended"),
+      ],
+      3,
+    ),
+    ("di@x", [old_step("m1", 2, "hard", "5.0.0", "retry")], 1),
+  ])
+  var first = also(mail("m1", 2, "ann@x", "5.7.1"), "bob@x", "delayed", "4.4.1")
+  first = also(also(first, "cy@x", "failed", "5.2.2"), "di@x", "failed", explained_status)
+  with_tool(() => {
+    write_file("states", states)
+    write_file("in", first + mail("m2", 3, "cy@x", "5.2.2") + mail("m3", 4, "cy@x", "5.2.2"))
+    for _ in 0..2 {
+      expect run_command("update states in")
+        == CommandResult { stdout: "3 messages read, 0 recipients moved\n" }
+      expect run_command("list states").stdout
+        == "ann@x\tretry\t1\nbob@x\tretry\t0\ncy@x\tsuspended\t3\ndi@x\tretry\t1\n"
+    }
+
+    write_file("more", mail("m4", 5, "ann@x", "5.7.1") + mail("m5", 5, "cy@x", "5.2.2"))
+    _ = run_command("update states more in")
+    expect run_command("list states").stdout
+      == "ann@x\tbackoff\t0\nbob@x\tretry\t0\ncy@x\tsuspended\t0\ndi@x\tretry\t1\n"
+
+    _ = run_command("update anew in")
+    expect run_command("list anew").stdout == "ann@x\tretry\t0\ncy@x\tbackoff\t0\ndi@x\tretry\t0\n"
+  })
+}
+
+test "an old report doesn't count again at another of its times, even after a delivery"
+    with scenarios {
+  entry =
+    also(mail("m1", 2, "ann@x", "5.1.1"), "ann@x", "failed", "5.7.1\nLast-Attempt-Date: 4 Mar 2001")
+  (step, count, newer, standing) = each(
+    (old_step("m1", 2, "hard", "5.1.1", "retry"), 1, "", "retry\t1"),
+    (old_step("m1", 2, "hard", "5.1.1", "retry"), 1, mail("m2", 3, "ann@x", "2.0.0"), "active\t0"),
+    (old_step("m2", 3, "delivered", "2.0.0", "active"), 0, "", "active\t0"),
+  )
+  with_tool(() => {
+    write_file("states", old_states([("ann@x", [step], count)]))
+    write_file("newer", newer)
+    write_file("in", entry)
+    _ = run_command("update states newer")
+    expect run_command("update states in").stdout == "1 message read, 0 recipients moved\n"
+    expect run_command("list states").stdout == "ann@x\t{standing}\n"
+  })
+}
+
+test "a new refusal isn't taken for a new hard bounce with the same time and id" with scenarios {
+  (first, second) = each(("hard", "soft"), ("soft", "hard"))
+  with_tool(() => {
+    write_file("hard", mail("m1", 2, "ann@x", "5.0.0"))
+    write_file("soft", mail("m1", 2, "ann@x", explained_status))
+    for name in [first, second, first] { _ = run_command("update states {name}") }
+    expect run_command("list states").stdout == "ann@x\tbackoff\t0\n"
+  })
+}

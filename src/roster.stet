@@ -1,14 +1,30 @@
 // Every recipient that a report has ever named.
 import json { Json }
 import ./history { Change, Event, History, is_update }
+import ./inherited { Inherited, Reading }
 import ./ladder { Window }
 
 // `recipients` has no default, so that some other JSON file isn't taken for an empty roster.
-pub type Roster { recipients: Map<Text, History> }
+// `inherited` is empty unless an earlier version began these states.
+pub type Roster { recipients: Map<Text, History>, inherited: Map<Text, Inherited> }
 
-Roster is Json { is_saved = true }
+Roster is Json {
+  is_saved = true
+  version = 2
 
-pub fn Roster.new() -> Roster { Roster { recipients: Map() } }
+  fn upgrade(take old: RosterV1) -> Roster {
+    var inherited = Map<Text, Inherited>()
+    for address, recipient in old.recipients { inherited[address] = Inherited.of(recipient) }
+    Roster { recipients: old.recipients, inherited }
+  }
+}
+
+// The states as they were saved while every 5.x.x was hard, and a warning was a soft bounce.
+type RosterV1 { recipients: Map<Text, History> }
+
+RosterV1 is Json
+
+pub fn Roster.new() -> Roster { Roster { recipients: Map(), inherited: Map() } }
 
 pub fn Roster.decode(saved: [u8]) -> Roster { json.decode_saved<Roster>(saved) }
 
@@ -18,16 +34,24 @@ spec fn Roster.history_of(self, address: Text) -> History {
   @recipients.get(address) else History.new()
 }
 
+// The events of those readings that earlier versions haven't counted.
+fn uncounted(readings: [Reading], inherited: Map<Text, Inherited>, address: Text) -> List<Event> {
+  readings
+    .filter(reading => not (inherited.get(address) is some(known) and known.has(reading)))
+    .map(reading => reading.event)
+}
+
 // Whether `after` and `changes` are what this recipient's own events and no others lead to.
 spec fn is_recorded(
   before: Roster,
   address: Text,
-  own_events: [Event],
+  readings: [Reading],
   window: Window,
   after: History,
   changes: [(Text, Change)],
 ) -> Bool {
   history = before.history_of(address)
+  own_events = uncounted(readings, before.inherited, address)
   (every entry in changes {
     entry.0 != address or is_update(history, own_events, window, after, entry.1)
   })
@@ -38,14 +62,14 @@ spec fn is_recorded(
 // Each recipient gets their own reports and this window, and nobody else changes or is reported.
 spec fn is_run(
   before: Roster,
-  events: Map<Text, List<Event>>,
+  events: Map<Text, List<Reading>>,
   window: Window,
   after: Roster,
   changes: [(Text, Change)],
 ) -> Bool {
-  (every address, own_events in events {
+  (every address, readings in events {
     after.recipients.get(address) is some(history)
-      and is_recorded(before, address, own_events, window, history, changes)
+      and is_recorded(before, address, readings, window, history, changes)
   })
     and (every address: Text {
       events.has(address) or after.recipients.get(address) == before.recipients.get(address)
@@ -57,13 +81,14 @@ spec fn is_run(
 // Returns who changed, in order of address.
 pub fn Roster.record(
   edit self,
-  events: Map<Text, List<Event>>,
+  events: Map<Text, List<Reading>>,
   window: Window,
 ) -> List<(Text, Change)> {
   claim is_run(old self, events, window, self, result)
+  claim identical(@inherited, old @inherited)
 
   var changes = List<(Text, Change)>()
-  for address, own_events in events {
+  for address, readings in events {
     invariant every other: Text {
       (events.has(other) and not _rest.has(other))
         or @recipients.get(other) == (old @recipients).get(other)
@@ -80,6 +105,7 @@ pub fn Roster.record(
           and is_recorded(old self, done, its_events, window, after, changes))
     }
 
+    own_events = uncounted(readings, @inherited, address)
     edit recipient = @recipients.get_or_insert(address, History.new())
     if recipient.record(own_events, window) is some(change) { changes.push((address, change)) }
   }

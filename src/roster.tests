@@ -1,20 +1,24 @@
 import ./history { Citation }
 import ./ladder { Attempt, Outcome }
 
-fn on(day: Int, outcome: Outcome) -> Event {
+fn on(day: Int, outcome: Outcome) -> Reading {
   attempt = Attempt { at: Moment.epoch() + 24h * day, outcome }
-  Event { attempt, status: "", message: Citation { id: "", mailbox: "in", number: 1 } }
+  event = Event { attempt, status: "", message: Citation { id: "", mailbox: "in", number: 1 } }
+  Reading { event, former: attempt }
 }
 
 test "any roster that mail leads to is read back as it was saved" (
-  runs: List<(List<(Text, Event)>, Window)>,
+  runs: List<(List<(Text, Reading)>, Window)>,
 ) {
   var roster = Roster.new()
   for (mail, window) in runs {
-    var events = Map<Text, List<Event>>()
+    var events = Map<Text, List<Reading>>()
     for (address, event) in mail { events.get_or_insert(address, []).push(event) }
     _ = roster.record(events, window)
-    expect Roster.decode(roster.encode()).recipients == roster.recipients
+    expect Roster.decode(roster.encode()) == roster
+    upgraded = Roster.decode(json.encode(RosterV1 { recipients: roster.recipients }))
+    expect upgraded.recipients == roster.recipients
+    expect Roster.decode(upgraded.encode()) == upgraded
   }
 }
 
