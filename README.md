@@ -76,7 +76,8 @@ with no closing boundary.
 Earlier versions took a delay warning for a soft bounce, and every 5.x.x for a hard one. Their states
 still load, what they recorded stays as it was recorded, and feeding the same messages again changes
 nothing. So a 5.7.1 that's recorded as hard can still be part of a run that suspends an address. To
-have those messages judged anew, feed the mailboxes to a new file of states.
+have those messages judged anew, feed the mailboxes to a new file of states. Once this version
+has saved the states, earlier ones refuse them.
 
 ## Limits
 - Reports aren't authenticated, so anyone who can put mail in these mailboxes can move a recipient.
@@ -101,7 +102,8 @@ finish, so they don't rule out a panic. src/history_promises.stet states the mai
 
 **Proved of each run,** whatever windows the earlier runs used:
 - The run is on the mail and the states that were read, with the window that was asked for. Each
-  recipient gets their own reports, and nobody else changes or is reported.
+  recipient gets their own reports, less any that an earlier version counted, and nobody else
+  changes or is reported.
 - Each report becomes a step, unless it's a copy of one or is older than the latest delivery. No
   step is made up, and none is dropped unless it's older than that delivery. Steps are in time
   order, and feeding the same reports again changes nothing.
@@ -127,10 +129,18 @@ finish, so they don't rule out a panic. src/history_promises.stet states the mai
 
 These take it that each run reads back the states that the one before saved, which is only tested.
 
-It's also proved that the table of outcomes gives a hard bounce only for "failed" with a status of
-class 5, and a delivery only for "delivered", "relayed" or "expanded" with class 2 or none. Finding
-the action and status to look up is only tested. What's found in a message is proved to be filed
-under its own address.
+**Proved of reading a report:**
+- "failed" is soft just with a status of class 4 or a refusal's code, and hard just with any other of
+  class 5. "delayed" gives no outcome. Only "delivered", "relayed" or "expanded", with class 2 or
+  none, gives a delivery. Finding the action and status to look up is only tested, and so is finding
+  a code in the Diagnostic-Code.
+- No new bounce that's cited with 5.2.2, 5.2.3, 5.3.4 or 5.7.x is hard.
+- What's found in a message is filed under its own address, and a message in which nothing is found
+  names nobody to the run. That nothing is found in a message of warnings is only tested.
+
+**Proved of states from an earlier version:** opening them leaves every history as it was. From then
+on, a report is passed over just if it's a bounce that those histories had, or that's no later than
+their delivery, as that version judged it. Working out how it judged a message is only tested.
 
 **Checked each time the states are read:** steps are in order and none is repeated, a delivery leads
 to active, a bounce goes at most one state up and a soft one not past backoff. The count is at most

@@ -33,6 +33,9 @@ fn Batch.add(edit self, report: dsn.Report, mailbox: Str, number: Int) {
       == (old self).events_of(address) + events_in(report.findings, address, cited)
   }
 
+  // A message that has only delay warnings has no findings, and so names nobody to the states.
+  claim if report.findings.is_empty() { identical(@events, old @events) }
+
   claim @skipped
     == old @skipped + report.problems.map(problem => Skipped { message: cited, problem })
 

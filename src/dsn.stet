@@ -55,15 +55,18 @@ table verdict_by_class(action: Str, class: u8?) -> Verdict? {
   _                                      | _                 => none
 }
 
+spec fn is_about_the_post(status: Str) -> Bool {
+  status == "5.2.2" or status == "5.2.3" or status == "5.3.4" or status.starts_with("5.7.")
+}
+
 fn verdict_of(action: Str, status: Str) -> Verdict? {
   spec class = status.bytes.first()
-  spec is_about_the_post =
-    status == "5.2.2" or status == "5.2.3" or status == "5.3.4" or status.starts_with("5.7.")
 
   // Only a permanent failure of the address itself is ever held against it as a hard bounce.
   claim (result?.outcome == :hard)
-    == (action == "failed" and class == '5' and not is_about_the_post)
-  claim (result?.outcome == :soft) == (action == "failed" and (class == '4' or is_about_the_post))
+    == (action == "failed" and class == '5' and not is_about_the_post(status))
+  claim (result?.outcome == :soft)
+    == (action == "failed" and (class == '4' or is_about_the_post(status)))
 
   // Only a success ever releases an address.
   claim if result?.outcome == :delivered {
@@ -232,6 +235,10 @@ const once_for_each_recipient: List<Text> = ["final-recipient", "original-recipi
 data Entry { address: Text, at: Moment, verdict: Verdict, status: Text }
 
 fn read_recipient(fields: mime.Headers, report_time: Moment?, rules: Rules) -> Entry {
+  claim if succeeds and rules == :current and is_about_the_post(result.status) {
+    result.verdict != :hard
+  }
+
   // If recipients have run together, there's no telling whose outcome is whose.
   if once_for_each_recipient.any(name => fields.get_all(name).size > 1) { fail Problem.damaged }
 
@@ -274,6 +281,8 @@ fn field_groups(message: mime.Part, parts: [mime.Part], is_cut_short: Bool) -> L
 // An alias can put one address in a report several times. The mildest verdict stands for them all.
 // Of deliveries that's the latest, since it resets the most. Of others it's the first listed.
 fn one_for_each_address(take entries: List<Entry>) -> List<Entry> {
+  claim every entry in result { (old entries).has(entry) }
+
   entries.sort_by(entry => {
     recency = if entry.verdict == :delivered { entry.at.micros() } else { 0 }
     (entry.address[..], -Int(entry.verdict), -recency)
@@ -317,6 +326,11 @@ fn may_hide_a_message(message: mime.Part) -> Bool {
 // `is_unfinished` is whether the mailbox stops in the middle of this message's entry. That's the
 // only sign of a missing end in a message that has no boundaries.
 pub fn read(bytes: [u8], now: Moment, is_unfinished: Bool = false) -> Report {
+  // Whatever the message, nobody gets a hard bounce that's cited as a refusal of the post.
+  claim every found in result.findings {
+    if is_about_the_post(found.status) { found.attempt.outcome != :hard }
+  }
+
   (message, flaws) = mime.parse(bytes, mime.Limits {})
   is_cut_short = if message.is_multipart {
     flaws.has(:missing_final_boundary)
@@ -336,6 +350,10 @@ pub fn read(bytes: [u8], now: Moment, is_unfinished: Bool = false) -> Report {
   report_time = time_in(message.headers, "date") else time_in(groups[0], "arrival-date")
   if parts.size > 1 { problems.push(:several_parts) }
   for fields in groups {
+    invariant every entry in entries {
+      not is_about_the_post(entry.status) or entry.verdict != :hard
+    }
+
     if not is_about_a_recipient(fields) { continue }
     entries.push(read_recipient(fields, report_time, :current)) catch problem {
       problems.push_unique(problem)
@@ -345,6 +363,10 @@ pub fn read(bytes: [u8], now: Moment, is_unfinished: Bool = false) -> Report {
   formerly = former_attempts(groups, report_time, entries)
   var findings = List<Finding>()
   for entry in one_for_each_address(entries) {
+    invariant every found in findings {
+      if is_about_the_post(found.status) { found.attempt.outcome != :hard }
+    }
+
     former = formerly.get(entry.address)
 
     // This comes last, so that which entry stands for an address doesn't depend on when it's read.

@@ -66,7 +66,7 @@ spec fn has_step(steps: [Step], event: Event) -> Bool {
 }
 
 // Whether this report or a copy is a step, or is older than the delivery that the steps begin with.
-spec fn accounts_for(steps: [Step], event: Event) -> Bool {
+pub spec fn accounts_for(steps: [Step], event: Event) -> Bool {
   (any step in steps { step.event.key() == event.key() })
     or (steps.size > 0
       and steps[0].event.attempt.outcome == :delivered

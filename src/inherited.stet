@@ -2,7 +2,7 @@
 // differently, so the history itself can't tell that it has those already. This outlasts the
 // history's steps, since a report may now have a later time than the step that a delivery dropped.
 import json { Json }
-import ./history { Event, History }
+import ./history { Event, History, accounts_for }
 import ./ladder { Attempt }
 
 // A report on a recipient as it's judged today, and the attempt that earlier versions found in it.
@@ -15,7 +15,15 @@ pub data Inherited { delivered_at: Moment?, bounces: Set<Bounce> }
 
 pub Inherited is Json
 
+// Whether this is a bounce that `history` accounts for, as earlier versions judged it.
+pub spec fn was_counted(history: History, reading: Reading) -> Bool {
+  reading.former.outcome != :delivered
+    and accounts_for(history.steps, Event { ..reading.event, attempt: reading.former })
+}
+
 pub fn Inherited.of(history: History) -> Inherited {
+  claim every reading: Reading { result.has(reading) == was_counted(history, reading) }
+
   var inherited = Inherited { delivered_at: none, bounces: Set() }
   for index, step in history.steps {
     attempt = step.event.attempt

@@ -1,7 +1,7 @@
 // Every recipient that a report has ever named.
 import json { Json }
 import ./history { Change, Event, History, is_update }
-import ./inherited { Inherited, Reading }
+import ./inherited { Inherited, Reading, was_counted }
 import ./ladder { Window }
 
 // `recipients` has no default, so that some other JSON file isn't taken for an empty roster.
@@ -13,6 +13,13 @@ Roster is Json {
   version = 2
 
   fn upgrade(take old: RosterV1) -> Roster {
+    // What was recorded stays, and just the bounces that it accounts for will be passed over.
+    claim identical(result.recipients, old.recipients)
+    claim every address: Text, reading: Reading {
+      is_inherited(result.inherited, address, reading)
+        == (old.recipients.get(address) is some(history) and was_counted(history, reading))
+    }
+
     var inherited = Map<Text, Inherited>()
     for address, recipient in old.recipients { inherited[address] = Inherited.of(recipient) }
     Roster { recipients: old.recipients, inherited }
@@ -24,7 +31,11 @@ type RosterV1 { recipients: Map<Text, History> }
 
 RosterV1 is Json
 
-pub fn Roster.new() -> Roster { Roster { recipients: Map(), inherited: Map() } }
+pub fn Roster.new() -> Roster {
+  claim result.recipients.is_empty(), result.inherited.is_empty()
+
+  Roster { recipients: Map(), inherited: Map() }
+}
 
 pub fn Roster.decode(saved: [u8]) -> Roster { json.decode_saved<Roster>(saved) }
 
@@ -34,8 +45,22 @@ spec fn Roster.history_of(self, address: Text) -> History {
   @recipients.get(address) else History.new()
 }
 
+spec fn is_inherited(inherited: Map<Text, Inherited>, address: Text, reading: Reading) -> Bool {
+  inherited.get(address) is some(known) and known.has(reading)
+}
+
 // The events of those readings that earlier versions haven't counted.
 fn uncounted(readings: [Reading], inherited: Map<Text, Inherited>, address: Text) -> List<Event> {
+  claim every reading in readings {
+    is_inherited(inherited, address, reading) or result.has(reading.event)
+  }
+
+  claim every event in result {
+    any reading in readings {
+      reading.event == event and not is_inherited(inherited, address, reading)
+    }
+  }
+
   readings
     .filter(reading => not (inherited.get(address) is some(known) and known.has(reading)))
     .map(reading => reading.event)
