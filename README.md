@@ -158,4 +158,5 @@ breaks these is refused. Windows aren't saved, so they aren't checked.
   that's named, and saving the states to the file that they were read from.
 - That crashes, disk failures and simultaneous runs leave the old states or the new ones.
 
-A run holds all the states in memory. 1.2 million reports on 200,000 recipients took 16 s and 1 GB.
+A run holds all the states in memory. 1.2 million reports on 200,000 recipients took 12 s and 1 GB.
+States from an earlier version grow once, by about half, to remember what it counted.

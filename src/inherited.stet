@@ -17,7 +17,8 @@ pub Inherited is Json
 
 // Whether this is a bounce that `history` accounts for, as earlier versions judged it.
 pub spec fn was_counted(history: History, reading: Reading) -> Bool {
-  reading.former.outcome != :delivered
+  reading.event.attempt.outcome != :delivered
+    and reading.former.outcome != :delivered
     and accounts_for(history.steps, Event { ..reading.event, attempt: reading.former })
 }
 
@@ -37,9 +38,13 @@ pub fn Inherited.of(history: History) -> Inherited {
   inherited
 }
 
-// Whether earlier versions would have found nothing new in this bounce.
+// Whether earlier versions would have found nothing new in this bounce. Deliveries are judged as
+// they always were, so they're left to the history.
 pub fn Inherited.has(self, reading: Reading) -> Bool {
-  reading.former.outcome != :delivered
-    and ((@delivered_at is some(at) and reading.former.at <= at)
-      or @bounces.has(Bounce { attempt: reading.former, id: reading.event.message.id }))
+  if reading.event.attempt.outcome == :delivered or reading.former.outcome == :delivered {
+    return false
+  }
+
+  (@delivered_at is some(at) and reading.former.at <= at)
+    or @bounces.has(Bounce { attempt: reading.former, id: reading.event.message.id })
 }
