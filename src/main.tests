@@ -536,9 +536,10 @@ test "a delivery that's hidden after a report isn't lost without a word" with sc
   (header, some(body)) = bounce.cut_text("\n\n") else panic("no body")
   undated = bounce + delivery.replace(" Thu Mar  1 00:00:00 2001", "")
   spanned = "{header}\nContent-Length: {body.size + delivery.size - 1}\n\n{body}{delivery}"
+  (first, last) = (mail("a1", 2, "ann@x", "5.1.1"), mail("a4", 5, "ann@x", "5.1.1"))
   hidden = each(undated, spanned)
   with_tool(() => {
-    write_file("in", mail("a1", 2, "ann@x", "5.1.1") + hidden + mail("a4", 5, "ann@x", "5.1.1"))
+    write_file("in", first + hidden + last)
     run = run_command("update states in")
     expect run.stdout.starts_with("ann@x: active -> suspended, count 3\n")
     expect run.stdout.ends_with("""
@@ -549,6 +550,11 @@ test "a delivery that's hidden after a report isn't lost without a word" with sc
 
       """)
     expect run.exit_code == 1
+
+    // Once the mailbox is mended, the delivery takes its place.
+    write_file("in", first + bounce + delivery + last)
+    expect run_command("update states in").exit_code == 0
+    expect run_command("list states").stdout == "ann@x\tretry\t1\n"
   })
 }
 
