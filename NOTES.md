@@ -8,11 +8,15 @@
 4. A single step never moves anyone more than one state up.
 5. No message counts twice, even one that an earlier version recorded, and the order in which I feed
    the mailboxes doesn't change where anyone ends up.
-6. Every change is reported, with the messages that caused it.
+6. Every change is reported, with the messages or the release that caused it.
 7. A failed or interrupted run never damages or loses the saved states.
 8. New messages that hold only delay warnings never change where anyone ends up.
 9. A new bounce for a full mailbox, a message that's too large or a policy never takes anyone past
    backoff.
+10. Every subscriber is either due or held, never both. A quarantined one is never due, and an active
+    or unknown one always is.
+11. Once I've released an address, no report dated up to that release ever counts against it,
+    whenever I feed it.
 
 ## Other rules
 - Any bounce can lead to retry or backoff. A soft one interrupts a run of hard ones.
@@ -31,9 +35,10 @@
   time, hard comes before soft and soft before a delivery, so the mildest has the last word.
 - A report that's older than ones already recorded takes its place among them, and the later steps
   are taken again, with this run's window. That can undo a suspension, or complete a run and so show
-  two steps up. One that's older than the latest delivery changes nothing.
+  two steps up. One that's older than the latest delivery, or no later than a release, changes
+  nothing.
 - Otherwise a new window applies only to new steps. The window isn't saved, and includes both ends.
-- Time alone moves nobody down. A delivery releases even a quarantined recipient.
+- Time alone moves nobody down. A delivery or a release frees even a quarantined recipient.
 - The actions "delivered", "relayed" and "expanded" are all deliveries. Read receipts, bounces in
   free text and reports inside an attached message are skipped.
 - A recipient is skipped if any Status that begins with a digit, even a garbled or a second one,
@@ -67,3 +72,14 @@
   every time that they're read.
 - The report is printed before the states are saved, so after a failure it may be printed again.
 - A new file of states can be read only by its owner.
+- A wait runs from the latest recorded bounce, even if that's later than the TIME that `due` is given.
+  `due` takes states and bounces as they were recorded, so an old version's warning is a soft bounce.
+- Hard and soft bounces both double a suspended address's wait, however far apart they are.
+- A subscriber's address is read as an rfc822 recipient is, so comments in parentheses are ignored and
+  `\x{EB}` isn't decoded. A name needn't be UTF-8, and a byte-order mark may begin any line.
+- A line of subscribers is an error if anything but a name or a comment is beside the address, as in
+  `Gus gus@x`, `gus@x,` or `"gus@x"`, or if its name holds another address. The first one is given.
+- `release` takes an address as a line of subscribers has it or as `list` prints it, in any ASCII
+  case, and names every one that it refuses. With no `--at`, the time is the present whole second.
+- A release may have the same time as the latest report or release. One that's dated ahead takes
+  effect at once, and no bounce counts until after its time.
