@@ -1,0 +1,80 @@
+import ./history { Citation, Event }
+import ./ladder { Attempt, Outcome }
+
+const month: Window = 30 * 24h
+
+fn day(number: Int) -> Moment { Moment.epoch() + 24h * number }
+
+// Each letter is a day, from day 0: h is a hard bounce, s a soft one, d a delivery and . nothing.
+fn history_of(days: Str, window: Window = month) -> History {
+  var events = List<Event>()
+  for number, letter in days.bytes {
+    outcome: Outcome = match letter {
+      'h' => :hard
+      's' => :soft
+      'd' => :delivered
+      else => continue
+    }
+
+    message = Citation { id: "", mailbox: "in", number }
+    events.push(Event { attempt: Attempt { at: day(number), outcome }, status: "", message })
+  }
+
+  var history = History.new()
+  _ = history.record(events, window)
+  history
+}
+
+fn wait_after(days: Str, window: Window = month) -> Wait { Wait.of(history_of(days), window) }
+
+test "an active address never waits, and a quarantined one always does" {
+  expect wait_after(each("", "d", "hhhhd")) == :no_wait
+  expect wait_after(each("hhhh", "hhhhs")) == :endless
+  at = day(each(-100_000, 0, 100_000))
+  expect Wait.no_wait.is_over(at) and not Wait.endless.is_over(at)
+}
+
+test "a wait is over from the moment that it ends" {
+  expect Wait.until(day(1)).is_over(day(1))
+  expect not Wait.until(day(1)).is_over(day(1) - 1us)
+}
+
+test "retry waits 12 hours from the latest bounce" {
+  expect wait_after(each("..h", "..s", "hdh")) == :until(day(2) + 12h)
+  expect Wait.of(history_of("h.h", window: 24h), month) == :until(day(2) + 12h)
+}
+
+test "backoff waits 2 days after a hard bounce, and longer for each soft one in a row" {
+  (days, wait) = each(
+    ("hh", 2),
+    ("ssssh", 2),
+    ("hs", 1),
+    ("ssshs", 1),
+    ("ss", 2),
+    ("ssdss", 2),
+    ("hsss", 4),
+    ("ssss", 8),
+    ("sssssss", 8),
+  )
+  expect wait_after(days) == :until(day(days.size - 1 + wait))
+}
+
+test "the row of soft bounces has to be within the window of the latest, which includes its ends" {
+  (window, wait) = each((72h, 8), (72h - 1us, 4), (24h, 2), (1s, 1))
+  expect wait_after("ssss", window) == :until(day(3 + wait))
+}
+
+test "suspension waits 10 days, doubled for each later bounce up to 160, whatever the window" {
+  (days, wait) = each(
+    ("hhh", 10),
+    ("sssshhh", 10),
+    ("hhhs", 20),
+    ("hhhsh", 40),
+    ("hhhshh", 80),
+    ("hhhshhs", 160),
+    ("hhh" + "s".repeat(70), 160),
+    ("hhh" + ".".repeat(40) + "h", 20),
+    ("hhhssdhhh", 10),
+  )
+  expect wait_after(days, each(1s, month)) == :until(day(days.size - 1 + wait))
+}
