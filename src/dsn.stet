@@ -82,7 +82,7 @@ fn verdict_of(action: Str, status: Str) -> Verdict? {
 
 // Puts a space in place of each comment. Comments nest, and don't begin in a quoted string. In
 // both, a backslash escapes a character.
-fn without_comments(value: Str) -> Text {
+pub fn without_comments(value: Str) -> Text {
   var kept = "", depth = 0, is_in_quotes = false, is_escaped = false
   for c in value.chars {
     was_in_comment = depth > 0
@@ -179,9 +179,20 @@ fn unescaped(address: Str) -> Text? {
 const around_an_address = ascii_set(" \t<>:\"")
 
 // mime would take all but the last for a person's name. A route, as in <@relay:ann@x>, isn't one.
-fn names_several_addresses(written: Str) -> Bool {
+pub fn names_several_addresses(written: Str) -> Bool {
   words = written.split_in(around_an_address).filter(word => word.has('@') and word[0] != '@')
   words.any(word => not word.equals_no_case_ascii(words[0]))
+}
+
+// The one spelling by which the states know an address.
+pub fn parse_address(written: Str) -> Text? {
+  if names_several_addresses(written) { return none }
+  mailboxes = mime.parse_mailboxes_strict(written) catch _ { return none }
+  [mailbox] = mailboxes else return none
+  (user, some(domain)) = mailbox.address.cut_last('@') else return none
+  if user.is_empty() or domain.is_empty() or domain.has(' ') { return none }
+  if mailbox.address.chars.any(c => c.is_unsafe_to_print() or c == '\t') { return none }
+  mailbox.address.lower_ascii()
 }
 
 // Reads a field such as "rfc822; <Ann@example.com>".
@@ -195,13 +206,7 @@ fn address_in(fields: mime.Headers, name: Str) -> Text? {
     else => return none
   }
 
-  if names_several_addresses(written) { return none }
-  mailboxes = mime.parse_mailboxes_strict(written) catch _ { return none }
-  [mailbox] = mailboxes else return none
-  (user, some(domain)) = mailbox.address.cut_last('@') else return none
-  if user.is_empty() or domain.is_empty() or domain.has(' ') { return none }
-  if mailbox.address.chars.any(c => c.is_unsafe_to_print() or c == '\t') { return none }
-  mailbox.address.lower_ascii()
+  parse_address(written)
 }
 
 // Whether `written` is `address` in SMTP's xtext (RFC 3461), which has +2B for a plus sign.

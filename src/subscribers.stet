@@ -1,0 +1,56 @@
+// Reads the file of subscribers.
+import ./dsn
+
+// `address` is spelled as in the states. `line` is as it was written, in whatever encoding.
+pub data Subscriber { address: Text, line: List<u8> }
+
+pub data BadLine { number: Int }
+
+const byte_order_mark = "\u{feff}"
+const separators = ascii_set("\"(),:;<>@")
+
+fn is_user(user: Str) -> Bool {
+  (user.starts_with("\"") and user.ends_with("\""))
+    or (user.find_in(separators) is none and not user.chars.any(c => c.is_space()))
+}
+
+fn is_domain(domain: Str) -> Bool {
+  (domain.starts_with("[") and domain.ends_with("]")) or domain.chars.all(c => {
+    c is 'a'..='z' | 'A'..='Z' | '0'..='9' | '-' | '.' | '_' or (Int(c) > 127 and not c.is_space())
+  })
+}
+
+// A report's reader makes the best of what it gets, and takes all of `Gus gus@x` for an address.
+// The states wouldn't know that one, so it would be due even if gus@x is quarantined.
+fn is_only_an_address(spelling: Str) -> Bool {
+  (user, some(domain)) = spelling.cut_last('@') else return false
+  is_user(user) and is_domain(domain) and not spelling.contains("\u{fffd}")
+}
+
+// Reads "ann@example.com" or "Ann Lee <ann@example.com>".
+pub fn address_on(line: Str) -> Text? {
+  written = dsn.without_comments(line)
+  if dsn.names_several_addresses(written) { return none }
+  spelling = match written.trim().strip_suffix(">") {
+    some(named) => (try named.cut_last('<').1).trim()
+    none => written.trim()
+  }
+
+  if is_only_an_address(spelling) { dsn.parse_address(spelling) } else { none }
+}
+
+// Returns the subscribers in the file's order, each with the first line that has their address.
+pub fn parse(file: [u8]) -> List<Subscriber> {
+  var subscribers = List<Subscriber>(), seen = Set<Text>(), number = 0
+  for untrimmed in file.split('\n') {
+    number += 1
+    line = (untrimmed.strip_prefix(byte_order_mark) else untrimmed).trim()
+    if line.is_empty() or line.starts_with("#") { continue }
+    address = address_on(line.utf8_lossy()) else fail BadLine { number }
+    if seen.has(address) { continue }
+    seen.add(address)
+    subscribers.push(Subscriber { address, line })
+  }
+
+  subscribers
+}
