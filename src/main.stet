@@ -6,8 +6,10 @@ import system
 import ./batch { Batch }
 import ./history { Change }
 import ./ladder { Window }
+import ./mailing
 import ./report
 import ./roster { Roster }
+import ./subscribers { Subscriber }
 
 // No change is saved until it has been reported, and there's no other way to write a file.
 claim before save_states(_, _, _) { print_report returned _ }
@@ -49,11 +51,22 @@ type Command =
   | update(states: cli.File, mailboxes: Mailboxes, Settings)
   // print each recipient's address, state and count
   | list(states: cli.File)
+  // print the lines of the subscribers who are due a post
+  | due(states: cli.File, subscribers: cli.FileOrDash, DueSettings)
 
 type Mailboxes = List<cli.File> where it.size > 0
 
+const default_window: Window = 30 * 24h
+
 data Settings {
-  window: Window = 30 * 24h,  // the longest time that a run of bounces may span, such as 14d or 36h
+  // the longest time that a run of bounces may span, such as 14d or 36h
+  window: Window = default_window,
+}
+
+data DueSettings {
+  held: Bool,                       // print the others instead, and the time from which each is due
+  window: Window = default_window,  // the longest time that a row of soft bounces may span
+  at: Moment?,                      // a time such as 2026-03-02T09:00:00Z, in place of the present
 }
 
 Command is cli.Cli
@@ -78,6 +91,22 @@ fn read_mailboxes(mailboxes: [cli.File]) -> Batch {
 fn decode_states(file: cli.File, saved: [u8]) -> Roster {
   Roster.decode(saved) catch e {
     fail Failure.read_failed("{file.text()} is damaged, or isn't a file of states: {e}")
+  }
+}
+
+fn read_states(file: cli.File) -> Roster {
+  saved = io.read(file.path()) catch e { fail Failure.read_failed("{e.unquoted()}") }
+  decode_states(file, saved)
+}
+
+fn read_subscribers(file: cli.FileOrDash) -> List<Subscriber> {
+  contents = io.reader_or_stdin(file.path()).read_all() catch e {
+    fail Failure.read_failed("{e.unquoted()}")
+  }
+
+  subscribers.parse(contents) catch bad_line {
+    name = file.file()?.text() else "standard input"
+    fail Failure.read_failed("{name}: line {bad_line.number} isn't one address, or Name <address>")
   }
 }
 
@@ -128,9 +157,22 @@ fn update(states: cli.File, mailboxes: [cli.File], window: Window) -> u8 {
 }
 
 fn list(states: cli.File) -> u8 {
-  saved = io.read(states.path()) catch e { fail Failure.read_failed("{e.unquoted()}") }
-  listing = decode_states(states, saved).listing()
+  listing = read_states(states).listing()
   io.with_stdout(add => add(listing)) catch e {
+    fail Failure.write_failed("the list is incomplete: {e.unquoted()}")
+  }
+
+  0
+}
+
+fn due(states: cli.File, file: cli.FileOrDash, settings: DueSettings) -> u8 {
+  claim never uses files except [files.read]
+
+  // The states are read last, since the subscribers may be slow to come down a pipe.
+  everyone = read_subscribers(file)
+  recipients = read_states(states)
+  plan = mailing.plan(everyone, recipients, settings.at else Clock.now(), settings.window)
+  (if settings.held { report.print_held(plan.held) } else { report.print_due(plan.due) }) catch e {
     fail Failure.write_failed("the list is incomplete: {e.unquoted()}")
   }
 
@@ -141,6 +183,7 @@ fn run(command: Command) -> u8 {
   match command {
     :update(states, mailboxes, settings) => update(states, mailboxes, settings.window)
     :list(states) => list(states)
+    :due(states, file, settings) => due(states, file, settings)
   }
 }
 

@@ -1,4 +1,6 @@
 // These tests run the real main on a simulated machine.
+import tasks
+import zone
 import server/scenarios {
   CommandResult, check_all_or_nothing, check_concurrent, main_host, read_file, run_command,
   start_command, write_file,
@@ -800,5 +802,127 @@ test "a new refusal isn't taken for a new hard bounce with the same time and id"
     write_file("soft", mail("m1", 2, "ann@x", explained_status))
     for name in [first, second, first] { _ = run_command("update states {name}") }
     expect run_command("list states").stdout == "ann@x\tbackoff\t0\n"
+  })
+}
+
+// One report, on a day of March 2001. Each recipient is written as a name and a status.
+fn report_on(id: Str, day: Int, recipients: Str) -> Text {
+  var entry = ""
+  for recipient in recipients.split(',') {
+    (name, some(status)) = recipient.cut(' ') else panic("no status")
+    entry = if entry.is_empty() {
+      mail(id, day, "{name}@x", status)
+    } else {
+      also(entry, "{name}@x", "failed", status)
+    }
+  }
+
+  entry
+}
+
+const readers =
+  "# readers\nZoe@x\nGus Grey <GUS@x>\n\n  ANN@X  \r\nhal@x\nBob Brown <bob@x>\ncat@x\n"
+    + "dan@x\neve@x\nfay@x\nAnn Again <ann@x>\n"
+
+// Runs a scene with states in which someone has each kind of wait.
+fn with_readers(scene: fn()) {
+  mailbox = report_on("m1", 2, "ann 5.1.1,dan 5.2.2,eve 5.1.1,fay 5.1.1,gus 5.1.1,hal 5.2.2")
+    + report_on("m2", 3, "ann 2.0.0,dan 5.2.2,eve 5.1.1,fay 5.1.1,gus 5.1.1,hal 5.2.2")
+    + report_on("m3", 4, "cat 5.1.1,eve 5.1.1,fay 5.1.1,gus 5.1.1,hal 5.2.2")
+    + report_on("m4", 5, "cat 5.1.1,dan 5.2.2,fay 5.2.2,gus 5.1.1,hal 5.2.2")
+    + report_on("m5", 6, "bob 5.1.1,hal 5.2.2")
+  files = [("in", mailbox.bytes), ("readers", readers.bytes)]
+  scenarios.run(main, autostart: false, files: files, () => {
+    expect run_command("update states in").exit_code == 0
+    scene()
+  })
+}
+
+test "those who are due are printed as they were written, and the states stay the same"
+    with scenarios {
+  with_readers(() => {
+    saved = read_file("states")
+    expect run_command("due states readers --at 2001-03-07T09:00:00Z")
+      == CommandResult { stdout: "Zoe@x\nANN@X\nBob Brown <bob@x>\ncat@x\n" }
+    expect run_command("due states -", input: "gus@x\n") == CommandResult {}
+    expect read_file("states") == saved
+  })
+}
+
+test "those who are held are printed with the time from which they're due" with scenarios {
+  with_readers(() => {
+    expect run_command("due states - --held --at 2001-03-06T20:59:59Z", input: readers)
+      == CommandResult {
+        stdout: """
+          gus@x\tquarantined\tnever
+          hal@x\tbackoff\t2001-03-14T09:00:00Z
+          bob@x\tretry\t2001-03-06T21:00:00Z
+          cat@x\tbackoff\t2001-03-07T09:00:00Z
+          dan@x\tbackoff\t2001-03-09T09:00:00Z
+          eve@x\tsuspended\t2001-03-14T09:00:00Z
+          fay@x\tsuspended\t2001-03-25T09:00:00Z
+
+          """,
+      }
+  })
+}
+
+test "an early time or a short window has nobody judged again" with scenarios {
+  with_readers(() => {
+    arguments = "due states - --held --window 2d --at 2001-03-01T00:00:00Z"
+    expect run_command(arguments, input: "ann@x\ngus@x\nhal@x\nfay@x\n").stdout == """
+      gus@x\tquarantined\tnever
+      hal@x\tbackoff\t2001-03-10T09:00:00Z
+      fay@x\tsuspended\t2001-03-25T09:00:00Z
+
+      """
+  })
+}
+
+test "with no time, it's the present that decides who is due" with scenarios {
+  with_tool(() => {
+    date = zone.format("%d %b %Y %H:%M:%S +0000", Clock.now())
+    write_file("now", mail("a1", 1, "ann@x", "5.1.1").replace("1 Mar 2001 09:00:00 +0000", date))
+    _ = run_command("update states now")
+    _ = tasks.sleep(11h)
+    expect run_command("due states -", input: "ann@x\n") == CommandResult {}
+    _ = tasks.sleep(1h)
+    expect run_command("due states -", input: "ann@x\n") == CommandResult { stdout: "ann@x\n" }
+  })
+}
+
+test "nobody is due if the states or the subscribers can't be read" with scenarios {
+  (arguments, message) = each(
+    ("states -", "standard input: line 3 isn't one address, or Name <address>"),
+    ("states bad", "bad: line 3 isn't one address, or Name <address>"),
+    ("states gone", "gone: no such file or folder"),
+    ("typo readers", "typo: no such file or folder"),
+  )
+  bad = "zoe@x\n\ngus@x,Gus Grey\n"
+  with_readers(() => {
+    write_file("bad", bad)
+    expect run_command("due {arguments}", input: bad)
+      == CommandResult { exit_code: 2, stderr: "bounce-ladder: {message}\n" }
+    expect read_file("typo") is none
+  })
+}
+
+test "old states give the waits of their bounces as those were recorded" with scenarios {
+  refusals = [
+    old_step("m1", 2, "hard", "5.7.1", "retry"),
+    old_step("m2", 3, "hard", "5.7.1", "backoff"),
+  ]
+  warnings = [
+    old_step("m1", 2, "hard", "5.1.1", "retry"),
+    old_step("m2", 3, "soft", "4.4.1", "backoff"),
+  ]
+  states = old_states([("ann@x", refusals, 2), ("bob@x", warnings, 0)])
+  with_tool(() => {
+    write_file("states", states)
+    expect run_command(
+      "due states - --held --at 2001-03-03T09:00:00Z",
+      input: "ann@x\nbob@x",
+    ).stdout == "ann@x\tbackoff\t2001-03-05T09:00:00Z\nbob@x\tbackoff\t2001-03-04T09:00:00Z\n"
+    expect read_file("states") == states
   })
 }

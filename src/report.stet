@@ -1,10 +1,12 @@
-// Words the report of who changed and why.
+// Words the report of who changed and why, and the lists of who is due and who is held.
 import io
 import printf
 import time
 import ./batch { Batch, Skipped }
 import ./history { Change, Citation, Event, Move }
 import ./ladder { Outcome }
+import ./mailing { Hold }
+import ./subscribers { Subscriber }
 
 table describe(outcome: Outcome) -> Str {
   :hard      => "hard bounce"
@@ -68,4 +70,23 @@ pub fn print(changes: [(Text, Change)], mail: Batch) {
   messages = mail.message_count.with_noun("message", "messages")
   recipients = changes.size.with_noun("recipient", "recipients")
   io.with_stdout(add => add("{messages} read, {recipients} moved\n"))
+}
+
+fn due_line(subscriber: Subscriber) -> List<u8> { concat([subscriber.line, "\n"]) }
+
+pub fn print_due(due: [Subscriber]) {
+  io.with_stdout(add => for subscriber in due { add(due_line(subscriber)) })
+}
+
+fn held_line(hold: Hold) -> Text {
+  due_from = match hold.wait {
+    :until(end) => "{time.Timestamp.of(end)}"
+    :endless => "never"
+  }
+
+  "{hold.address}\t{hold.state.name}\t{due_from}\n"
+}
+
+pub fn print_held(held: [Hold]) {
+  io.with_stdout(add => for hold in held { add(held_line(hold)) })
 }

@@ -6,7 +6,7 @@ import ./ladder { Window }
 
 // `recipients` has no default, so that some other JSON file isn't taken for an empty roster.
 // `inherited` is empty unless an earlier version began these states.
-pub type Roster { recipients: Map<Text, History>, inherited: Map<Text, Inherited> }
+pub type Roster { pub readonly recipients: Map<Text, History>, inherited: Map<Text, Inherited> }
 
 Roster is Json {
   is_saved = true

@@ -3,15 +3,9 @@
 import ./history { History, Step }
 import ./ladder { Window }
 
-pub type Wait = no_wait | until(Moment) | endless
+pub type Wait = until(Moment) | endless
 
-pub fn Wait.is_over(self, at: Moment) -> Bool {
-  match self {
-    :no_wait => true
-    :until(end) => end <= at
-    :endless => false
-  }
-}
+pub fn Wait.is_over(self, at: Moment) -> Bool { self is :until(end) and end <= at }
 
 // How many of the last steps in a row pass the test.
 fn row_size(steps: [Step], is_in_row: fn(Step) -> Bool) -> Size {
@@ -36,10 +30,11 @@ table days_suspended(steps_in_suspension: Size) -> Int {
   else  => 160
 }
 
-pub fn Wait.of(history: History, window: Window) -> Wait {
-  latest = history.steps.last()?.event.attempt.at else return :no_wait
+// Returns none for a recipient who is always due.
+pub fn Wait.of(history: History, window: Window) -> Wait? {
+  latest = (try history.steps.last()).event.attempt.at
   match history.state() {
-    :active => :no_wait
+    :active => none
     :retry => :until(latest + 12h)
     :backoff => {
       soft_bounces = row_size(history.steps, step => {

@@ -25,13 +25,12 @@ fn history_of(days: Str, window: Window = month) -> History {
   history
 }
 
-fn wait_after(days: Str, window: Window = month) -> Wait { Wait.of(history_of(days), window) }
+fn wait_after(days: Str, window: Window = month) -> Wait? { Wait.of(history_of(days), window) }
 
 test "an active address never waits, and a quarantined one always does" {
-  expect wait_after(each("", "d", "hhhhd")) == :no_wait
+  expect wait_after(each("", "d", "hhhhd")) is none
   expect wait_after(each("hhhh", "hhhhs")) == :endless
-  at = day(each(-100_000, 0, 100_000))
-  expect Wait.no_wait.is_over(at) and not Wait.endless.is_over(at)
+  expect not Wait.endless.is_over(day(each(-100_000, 0, 100_000)))
 }
 
 test "a wait is over from the moment that it ends" {
