@@ -1,5 +1,5 @@
 // One recipient's way along the ladder. Reports may come in any order and any number of times, so
-// the history keeps each one since the last delivery, with the state that it led to.
+// the history keeps each one since the last delivery or release, with the state that it led to.
 part history_rules, history_promises, history_lemmas
 
 import json { Json }
@@ -36,19 +36,41 @@ fn is_legal_path(steps: [Step]) -> Bool {
   }
 }
 
-// `count` is the number of consecutive hard bounces, within the window of the latest.
-pub type History { pub readonly steps: List<Step> = [], pub readonly count: Size = 0 }
+pub type History {
+  pub readonly steps: List<Step> = [],
+  // The number of consecutive hard bounces, within the window of the latest.
+  pub readonly count: Size = 0,
+  // The time of the latest release by hand. The steps start afresh after it.
+  pub readonly released_at: Moment? = none,
+}
   claim is_legal_path(@steps)
   claim every i in 1..@steps.size { @steps[i - 1].event.key() < @steps[i].event.key() }
   claim if @steps.last() is some(last) { (@count == 0) == (last.event.attempt.outcome != :hard) }
   claim @count <= @steps.size
     and every i in @steps.size - @count..@steps.size { @steps[i].event.attempt.outcome == :hard }
+  claim if @released_at is some(at) {
+    every step in @steps { at < step.event.attempt.at }
+  }
 
-pub History is Json
+pub History is Json { released_at as "released_by_hand_at" }
 
 pub fn History.new() -> History { History {} }
 
 pub fn History.state(self) -> State { state_before(@steps, @steps.size) }
+
+// The time of the latest report or release.
+pub fn History.latest(self) -> Moment? { @steps.last()?.event.attempt.at else @released_at }
+
+// Returns the recipient to active, and sets aside every report that's dated up to `at`.
+pub fn History.release(edit self, at: Moment) {
+  require not (@latest() is some(latest) and latest > at)
+
+  self = History { released_at: at }
+}
+
+fn History.is_forgiven(self, event: Event) -> Bool {
+  @released_at is some(at) and event.attempt.at <= at
+}
 
 // A step that changed the state, and the events that it took to do so.
 pub data Move { from: State, to: State, causes: List<Event> }
@@ -112,6 +134,7 @@ fn History.unseen(self, events: [Event]) -> List<Event> {
   claim every event in events { accounts_for(@steps, event) or has_same(result, event) }
 
   in_order_once_each(events.filter(event => {
+    if @is_forgiven(event) { return false }
     index = @steps.partition_point(step => step.event.key() < event.key())
     next = @steps.get(index) else return true
     is_superseded = index == 0 and next.event.attempt.outcome == :delivered

@@ -56,6 +56,18 @@ test "a new window leaves the earlier steps alone" {
   expect history.state() == :suspended and history.count == 1
 }
 
+test "a release starts afresh, and no report that's dated up to it counts" {
+  bounces = [on(0, :hard), on(1, :hard), on(2, :hard), on(3, :hard)]
+  var history = history_of(bounces[..each(0..=4)])
+  history.release(on(5, :hard).attempt.at)
+  expect history.state() == :active and history.count == 0
+  expect history.record(bounces + [on(4, :soft), on(5, :hard), on(5, :soft, "a")], week) is none
+  expect history.steps.is_empty()
+
+  change = history.record([on(5, :hard), on(6, :hard)], week) else panic("no change")
+  expect (change.after, change.count, change.late.size) == (State.retry, 1, 0)
+}
+
 // Few days and ids, so that ties, repeats and the window's edge come up often.
 type Day = Int where 0 <= it <= 11
 type Kind = Int where 0 <= it <= 5
@@ -67,6 +79,10 @@ fn Mail.outcome(self) -> Outcome {
     5 => :delivered
     else => :hard
   }
+}
+
+fn Mail.event(self) -> Event {
+  on(@day, @outcome(), if @has_id { "a" } else { "" })
 }
 
 // The rung and the count, worked out from the rules in NOTES.md with all the mail at hand.
@@ -96,7 +112,7 @@ test "mail in any order and any batches matches a simple model" (batches: List<L
   var history = History.new(), so_far = List<Mail>()
   for batch in batches {
     before = history.state()
-    events = batch.map(mail => on(mail.day, mail.outcome(), if mail.has_id { "a" } else { "" }))
+    events = batch.map(mail => mail.event())
     change = history.record(events, week)
     so_far.extend(batch)
     expect (Int(history.state()), history.count) == model(so_far)
@@ -107,5 +123,27 @@ test "mail in any order and any batches matches a simple model" (batches: List<L
     }
 
     expect history.record(events, week) is none
+  }
+}
+
+type Batch { mail: List<Mail>, release_on: Day? }
+
+test "in the simple model, a release is a delivery" (batches: List<Batch>) {
+  var history = History.new(), so_far = List<Mail>()
+  for batch in batches {
+    _ = history.record(batch.mail.map(mail => mail.event()), week)
+    so_far.extend(batch.mail)
+    if batch.release_on is some(day) {
+      delivery = Mail { day, kind: 5, has_id: false }
+      at = delivery.event().attempt.at
+      is_too_early = so_far.any(mail => mail.day > day)
+      expect (history.latest() is some(latest) and latest > at) == is_too_early
+      if not is_too_early {
+        history.release(at)
+        so_far.push(delivery)
+      }
+    }
+
+    expect (Int(history.state()), history.count) == model(so_far)
   }
 }

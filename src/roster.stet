@@ -10,9 +10,23 @@ pub type Roster { pub readonly recipients: Map<Text, History>, inherited: Map<Te
 
 Roster is Json {
   is_saved = true
+  version = 3
+
+  fn upgrade(take old: RosterV2) -> Roster {
+    claim identical(result.recipients, old.recipients), identical(result.inherited, old.inherited)
+
+    Roster { recipients: old.recipients, inherited: old.inherited }
+  }
+}
+
+// The states as they were saved before there were releases. The program that wrote those has to
+// refuse today's, or it would drop the releases and count the old bounces again.
+type RosterV2 { recipients: Map<Text, History>, inherited: Map<Text, Inherited> }
+
+RosterV2 is Json {
   version = 2
 
-  fn upgrade(take old: RosterV1) -> Roster {
+  fn upgrade(take old: RosterV1) -> RosterV2 {
     // What was recorded stays, and just the bounces that it accounts for will be passed over.
     claim identical(result.recipients, old.recipients)
     claim every address: Text, reading: Reading {
@@ -22,7 +36,7 @@ Roster is Json {
 
     var inherited = Map<Text, Inherited>()
     for address, recipient in old.recipients { inherited[address] = Inherited.of(recipient) }
-    Roster { recipients: old.recipients, inherited }
+    RosterV2 { recipients: old.recipients, inherited }
   }
 }
 

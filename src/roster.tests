@@ -29,3 +29,12 @@ test "a run leaves alone whoever its mail doesn't name" {
   expect changes.map(((address, _)) => address) == ["ann", "cy"]
   expect roster.listing() == "ann\tretry\t0\nbob\tretry\t1\ncy\tbackoff\t2\n"
 }
+
+test "states from before there were releases are read as they were saved" {
+  var history = History.new()
+  _ = history.record([on(0, :hard).event], 48h)
+  recipients = json.encode(Map.of_pairs([("ann", history)]))
+  inherited = json.encode(Map.of_pairs([("ann", Inherited.of(history))]))
+  fields = `"recipients":` + recipients + `,"inherited":` + inherited + "}\n"
+  expect Roster.decode(`{"stet_version":2,` + fields).encode() == `{"stet_version":3,` + fields
+}
