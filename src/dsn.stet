@@ -30,7 +30,7 @@ pub data Report { message_id: MessageId, findings: List<Finding>, problems: List
 
 // Allows for a server whose clock or time zone is wrong. With no limit, one delivery that's dated
 // years ahead would hide every bounce until then.
-const clock_slack = 24h
+pub const clock_slack = 24h
 
 // What a report can say of a recipient, from the worst to the mildest.
 table Verdict | outcome: Outcome? {

@@ -3,16 +3,18 @@ import cli
 import file_changes
 import io
 import system
+import time
 import ./batch { Batch }
+import ./dsn
 import ./history { Change }
-import ./ladder { Window }
+import ./ladder { State, Window }
 import ./mailing
 import ./report
-import ./roster { Roster }
+import ./roster { Obstacle, Roster }
 import ./subscribers { Subscriber }
 
 // No change is saved until it has been reported, and there's no other way to write a file.
-claim before save_states(_, _, _) { print_report returned _ }
+claim before save_states(_, _, _) { print_report returned _ or print_release_report returned _ }
 claim never uses files except [files.read, save_states]
 
 // The run is on the mail that was read, with the window that was asked for.
@@ -42,7 +44,8 @@ claim before report.print_entries(printed, skipped) {
 }
 
 claim before save_states(_, _, saved) {
-  last Roster.record(updated, _, _) returned _ and identical(saved, updated)
+  (last Roster.record(updated, _, _) returned _ and identical(saved, updated))
+    or (last Roster.release(released, _, _) returned _ and identical(saved, released))
 }
 
 // Moves a mailing list's recipients along the bounce ladder.
@@ -53,8 +56,11 @@ type Command =
   | list(states: cli.File)
   // print the lines of the subscribers who are due a post
   | due(states: cli.File, subscribers: cli.FileOrDash, DueSettings)
+  // return addresses to active by hand, report who moved, and save the new states
+  | release(states: cli.File, addresses: Addresses, ReleaseSettings)
 
 type Mailboxes = List<cli.File> where it.size > 0
+type Addresses = List<Text> where it.size > 0
 
 const default_window: Window = 30 * 24h
 
@@ -69,9 +75,13 @@ data DueSettings {
   at: Moment?,                      // a time such as 2026-03-02T09:00:00Z, in place of the present
 }
 
+data ReleaseSettings {
+  at: Moment?,  // a time such as 2026-03-02T09:00:00Z, in place of the present
+}
+
 Command is cli.Cli
 
-type Failure = read_failed(Text) | write_failed(Text)
+type Failure = read_failed(Text) | refused(Text) | write_failed(Text)
 
 fn read_mailboxes(mailboxes: [cli.File]) -> Batch {
   now = Clock.now()
@@ -92,6 +102,10 @@ fn decode_states(file: cli.File, saved: [u8]) -> Roster {
   Roster.decode(saved) catch e {
     fail Failure.read_failed("{file.text()} is damaged, or isn't a file of states: {e}")
   }
+}
+
+fn snapshot_states(file: cli.File) -> file_changes.Snapshot {
+  file_changes.snapshot(file.path()) catch e { fail Failure.read_failed("{e.unquoted()}") }
 }
 
 fn read_states(file: cli.File) -> Roster {
@@ -121,6 +135,12 @@ fn print_report(changes: [(Text, Change)], mail: Batch) {
   }
 }
 
+fn print_release_report(moved: [(Text, State)], at: Moment) {
+  report.print_releases(moved, at) catch e {
+    fail Failure.write_failed("the report is incomplete, so nothing was saved: {e.unquoted()}")
+  }
+}
+
 fn save_states(file: cli.File, as_read: file_changes.Snapshot, recipients: Roster) {
   claim never uses files except [file_changes.Snapshot.replace_if_unchanged]
   claim if succeeds { file_changes.Snapshot.replace_if_unchanged returned _ }
@@ -138,10 +158,7 @@ fn update(states: cli.File, mailboxes: [cli.File], window: Window) -> u8 {
   claim if succeeds { save_states returned _ }
 
   mail = read_mailboxes(mailboxes)
-  as_read = file_changes.snapshot(states.path()) catch e {
-    fail Failure.read_failed("{e.unquoted()}")
-  }
-
+  as_read = snapshot_states(states)
   var recipients = if as_read.bytes is some(saved) {
     decode_states(states, saved)
   } else {
@@ -179,11 +196,43 @@ fn due(states: cli.File, file: cli.FileOrDash, settings: DueSettings) -> u8 {
   0
 }
 
+fn explain(address: Str, obstacle: Obstacle) -> Text {
+  match obstacle {
+    :unknown => "{address} isn't in the states"
+    :recorded_later(at) => "{address} has a later report or release, at {time.Timestamp.of(at)}"
+  }
+}
+
+fn release(states: cli.File, names: [Text], asked_time: Moment?) -> u8 {
+  claim if succeeds { save_states returned _ }
+
+  as_read = snapshot_states(states)
+  saved = as_read.bytes else fail Failure.read_failed("{states.text()}: no such file or folder")
+  var recipients = decode_states(states, saved)
+
+  // The clock is read after the states, so that it's not behind a release that has just been saved.
+  now = Clock.now()
+  at = asked_time else now.round_down(1s)
+  if at > now + dsn.clock_slack {
+    fail Failure.refused("{time.Timestamp.of(at)} is over 24 hours ahead of the clock")
+  }
+
+  moved = recipients.release(names.map(name => subscribers.address_named(name)), at) catch e {
+    reasons = e.obstacles.map(((address, obstacle)) => explain(address, obstacle))
+    fail Failure.refused(reasons.join("; "))
+  }
+
+  print_release_report(moved, at)
+  save_states(states, as_read, recipients)
+  0
+}
+
 fn run(command: Command) -> u8 {
   match command {
     :update(states, mailboxes, settings) => update(states, mailboxes, settings.window)
     :list(states) => list(states)
     :due(states, file, settings) => due(states, file, settings)
+    :release(states, names, settings) => release(states, names, settings.at)
   }
 }
 
@@ -196,6 +245,7 @@ fn main() -> u8 {
   run(command) catch failure {
     match failure {
       :read_failed(message) => report_error(2, message)
+      :refused(reason) => report_error(2, "nobody was released: {reason}")
       :write_failed(message) => report_error(3, message)
     }
   }

@@ -4,7 +4,7 @@ import printf
 import time
 import ./batch { Batch, Skipped }
 import ./history { Change, Citation, Event, Move }
-import ./ladder { Outcome }
+import ./ladder { Outcome, State }
 import ./mailing { Hold }
 import ./subscribers { Subscriber }
 
@@ -70,6 +70,20 @@ pub fn print(changes: [(Text, Change)], mail: Batch) {
   messages = mail.message_count.with_noun("message", "messages")
   recipients = changes.size.with_noun("recipient", "recipients")
   io.with_stdout(add => add("{messages} read, {recipients} moved\n"))
+}
+
+fn release_paragraph(address: Str, from: State, at: Moment) -> Text {
+  "{address}: {from.name} -> active, count 0\n"
+    + "  {from.name} -> active: released by hand at {time.Timestamp.of(at)}\n\n"
+}
+
+fn releases_total(count: Int) -> Text { "{count.with_noun("recipient", "recipients")} moved\n" }
+
+pub fn print_releases(moved: [(Text, State)], at: Moment) {
+  io.with_stdout(add => {
+    for (address, from) in moved { add(release_paragraph(address, from, at)) }
+    add(releases_total(moved.size))
+  })
 }
 
 fn due_line(subscriber: Subscriber) -> List<u8> { concat([subscriber.line, "\n"]) }

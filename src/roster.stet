@@ -2,7 +2,7 @@
 import json { Json }
 import ./history { Change, Event, History, is_update }
 import ./inherited { Inherited, Reading, was_counted }
-import ./ladder { Window }
+import ./ladder { State, Window }
 
 // `recipients` has no default, so that some other JSON file isn't taken for an empty roster.
 // `inherited` is empty unless an earlier version began these states.
@@ -151,6 +151,33 @@ pub fn Roster.record(
 
   changes.sort_by(((address, _)) => address[..])
   changes
+}
+
+// Why an address can't be released.
+pub type Obstacle = unknown | recorded_later(Moment)
+
+pub data NotReleased { obstacles: List<(Text, Obstacle)> }
+
+fn Roster.obstacle(self, address: Text, at: Moment) -> Obstacle? {
+  recipient = @recipients.get(address) else return :unknown
+  if recipient.latest() is some(latest) and latest > at { :recorded_later(latest) } else { none }
+}
+
+// Releases all of these addresses or none. Returns who moved and from where, in order of address.
+pub fn Roster.release(edit self, addresses: [Text], at: Moment) -> List<(Text, State)> {
+  var named = addresses.sorted()
+  named.dedup()
+  obstacles = named.filter_map(address => (address, try @obstacle(address, at)))
+  if not obstacles.is_empty() { fail NotReleased { obstacles } }
+
+  var moved = List<(Text, State)>()
+  for address in named {
+    edit recipient = @recipients.get(address) else panic("an unknown address is an obstacle")
+    if recipient.state() != :active { moved.push((address, recipient.state())) }
+    recipient.release(at)
+  }
+
+  moved
 }
 
 // A line for each recipient, in order of address: the address, the state and the count.

@@ -39,6 +39,9 @@ pub fn address_on(line: Str) -> Text? {
   if is_only_an_address(spelling) { dsn.parse_address(spelling) } else { none }
 }
 
+// Also takes an address as `list` prints it, however odd the spelling that its reports gave.
+pub fn address_named(name: Str) -> Text { address_on(name) else name.lower_ascii() }
+
 // Returns the subscribers in the file's order, each with the first line that has their address.
 pub fn parse(file: [u8]) -> List<Subscriber> {
   var subscribers = List<Subscriber>(), seen = Set<Text>(), number = 0

@@ -88,10 +88,19 @@ const pieces: List<Text> = [
   "Gus", "x", "@", "@x", "@x", ".", " ", "\"", "\\", ",", ":", "(", ")", "ë",
 ]
 
+fn spelled(picks: [u8]) -> Text {
+  picks.first_items(5).map(pick => pieces[pick % pieces.size]).join("") + "@x"
+}
+
+test "any address in the states can be named as it's listed" (picks: List<u8>) {
+  address = dsn.parse_address(each(spelled(picks), "<{spelled(picks)}>")) else return
+  expect address_named(each(copy address, address.upper_ascii())) == address
+}
+
 test "a subscriber has the address that a report with the same spelling would give" (
   picks: List<u8>,
 ) {
-  spelling = picks.first_items(5).map(pick => pieces[pick % pieces.size]).join("") + "@x"
+  spelling = spelled(picks)
   address = address_on(spelling) else return
   fields = "Final-Recipient: rfc822; {spelling}\nAction: failed\nStatus: 5.1.1\n"
   report = "Date: 1 Jan 1970 00:00 GMT\nContent-Type: message/delivery-status\n\n{fields}"
