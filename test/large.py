@@ -1,14 +1,17 @@
 #!/usr/bin/env python3
 """Runs a large list through the built program: five weekly mailings to each recipient, newest
-first, and one address that bounces every minute. An argument sets the number of recipients."""
+first, and one address that bounces every minute. It then asks who is due, and releases some. An
+argument sets the number of recipients."""
 import email.utils
 import os
 import subprocess
 import sys
+import time
 
 RECIPIENTS = int(sys.argv[1]) if len(sys.argv) > 1 else 20_000
 START = 1_000_000_000
-WEEK = 7 * 24 * 3600
+HOUR = 3600
+WEEK = 7 * 24 * HOUR
 FIELDS = {"h": ("failed", "5.1.1"), "s": ("failed", "4.4.7"), "d": ("delivered", "2.0.0")}
 
 # Five weeks' outcomes (hard, soft or delivered), and the state and count that they lead to.
@@ -22,6 +25,14 @@ PATTERNS = [
     ("sshhh", "suspended\t3"),
     ("hhhhh", "quarantined\t5"),
 ]
+
+
+# The hours that each pattern has to wait after its last week, if it has to. None is for ever.
+WAITS = {"hhdhh": 48, "hhshh": 48, "sssss": 192, "ddddh": 12, "sshhh": 240, "hhhhh": None}
+
+
+def timestamp(at):
+    return time.strftime("%Y-%m-%dT%H:%M:%SZ", time.gmtime(at))
 
 
 def message(address, at, outcome):
@@ -45,9 +56,9 @@ Status: {status}
 """
 
 
-def run(*arguments):
+def run(*arguments, input=""):
     command = [os.environ["PROGRAM"], *arguments]
-    return subprocess.run(command, check=True, stdout=subprocess.PIPE, text=True).stdout
+    return subprocess.run(command, check=True, input=input, stdout=subprocess.PIPE, text=True).stdout
 
 
 expected = [f"flood@example.com\tquarantined\t{min(RECIPIENTS, 30 * 24 * 60 + 1)}"]
@@ -71,3 +82,27 @@ assert run("list", "apart").splitlines() == sorted(expected)
 
 again = run("update", "apart", "successes", "bounces")
 assert again == f"{6 * RECIPIENTS:,} messages read, 0 recipients moved\n", again
+
+# Everyone is named twice, and there are as many subscribers again whom the states don't know.
+last_week = START + 4 * WEEK
+lines, due, held = [], [], []
+for number in range(2 * RECIPIENTS):
+    outcomes, standing = PATTERNS[number % len(PATTERNS) if number < RECIPIENTS else 0]
+    lines += [f"Reader {number} <User{number}@example.com>", f"user{number}@example.com"]
+    hours = WAITS.get(outcomes, 0)
+    if hours is not None and hours <= 12:
+        due.append(lines[-2])
+    else:
+        due_from = "never" if hours is None else timestamp(last_week + hours * HOUR)
+        held.append(f"user{number}@example.com\t{standing.split()[0]}\t{due_from}")
+
+subscribers = "\n".join(lines)
+at = ["--at", timestamp(last_week + 12 * HOUR)]
+assert run("due", "apart", "-", *at, input=subscribers).splitlines() == due
+assert run("due", "apart", "-", "--held", *at, input=subscribers).splitlines() == held
+
+# A command line has room for only so many addresses.
+released = [line.split()[0] for line in held[:20_000]]
+assert run("release", "apart", *released, *at).endswith(f"\n{len(released):,} recipients moved\n")
+assert run("update", "apart", "successes", "bounces") == again
+assert run("due", "apart", "-", "--held", *at, input=subscribers).splitlines() == held[20_000:]
