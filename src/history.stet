@@ -59,11 +59,18 @@ pub fn History.new() -> History { History {} }
 pub fn History.state(self) -> State { state_before(@steps, @steps.size) }
 
 // The time of the latest report or release.
-pub fn History.latest(self) -> Moment? { @steps.last()?.event.attempt.at else @released_at }
+pub fn History.latest(self) -> Moment? {
+  claim every at: Moment {
+    has_nothing_after(self, at) == not (result is some(latest) and latest > at)
+  }
+
+  @steps.last()?.event.attempt.at else @released_at
+}
 
 // Returns the recipient to active, and sets aside every report that's dated up to `at`.
 pub fn History.release(edit self, at: Moment) {
-  require not (@latest() is some(latest) and latest > at)
+  proved require has_nothing_after(self, at)
+  claim is_just_released(self, at)
 
   self = History { released_at: at }
 }
@@ -129,9 +136,11 @@ fn in_order_once_each(events: [Event]) -> List<Event> {
 
 // Returns the events that could still matter and aren't recorded yet, in order, once each.
 fn History.unseen(self, events: [Event]) -> List<Event> {
+  spec fresh = since_release(self, events)
+
   claim is_in_order(result)
-  claim every event in result { events.has(event) and not accounts_for(@steps, event) }
-  claim every event in events { accounts_for(@steps, event) or has_same(result, event) }
+  claim every event in result { fresh.has(event) and not accounts_for(@steps, event) }
+  claim every event in fresh { accounts_for(@steps, event) or has_same(result, event) }
 
   in_order_once_each(events.filter(event => {
     if @is_forgiven(event) { return false }
@@ -164,11 +173,12 @@ fn merge(steps: [Step], unseen: [Event]) -> (List<Event>, Size) {
 pub fn History.record(edit self, events: [Event], window: Window) -> Change? {
   claim is_update(old self, events, window, self, result)
 
+  spec fresh = since_release(self, events)
   unseen = @unseen(events)
   if unseen.is_empty() { return none }
   before = @state()
   late = unseen.filter(event => @steps.last() is some(last) and event.key() < last.event.key())
-  prove lists_late(late, (old self).steps, events)
+  prove lists_late(late, (old self).steps, fresh)
 
   (timeline, kept) = merge(@steps, unseen)
   @steps.truncate(kept)
@@ -176,7 +186,7 @@ pub fn History.record(edit self, events: [Event], window: Window) -> Change? {
 
   // This is the replay that `is_update` speaks of, before its older steps are dropped.
   spec path = @steps
-  prove is_replay((old self).steps, events, window, path, kept)
+  prove is_replay((old self).steps, fresh, window, path, kept)
   moves = moves_from(@steps, kept)
   @count = ladder.hard_count(timeline.map(event => event.attempt), window)
 

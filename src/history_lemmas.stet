@@ -50,6 +50,13 @@ proof fn what_remains_accounts_for(path: [Step], steps: [Step], event: Event) {
   claim if accounts_for(path, event) { accounts_for(steps, event) }
 }
 
+proof fn the_latest_delivery_comes_last(steps: [Step], delivery: Event) {
+  require steps_are_in_order(steps), accounts_for(steps, delivery)
+  require delivery.attempt.outcome == :delivered
+  require every step in steps { step.event.attempt.at <= delivery.attempt.at }
+  claim steps.size > 0 and steps[steps.size - 1].event.attempt.outcome == :delivered
+}
+
 spec fn place_of(steps: [Step], event: Event) -> Int {
   steps.find_where(step => step.event.key() == event.key()) else -1
 }

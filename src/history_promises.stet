@@ -28,6 +28,26 @@ pub proof fn a_delivery_releases(
   require every step in before.steps { step.event.attempt.at <= delivery.attempt.at }
 
   claim after.state() == :active, after.count == 0
+
+  prove if is_after_release(before, delivery) {
+    since_release(before, events).has(delivery)
+  } else {
+    before.steps.size == 0 and every event in events { not is_after_release(before, event) }
+  }
+
+  prove if accounts_for(before.steps, delivery) { before.state() == :active } by {
+    the_latest_delivery_comes_last(before.steps, delivery)
+  }
+
+  prove every replay: Replay {
+    if is_update_with(before, events, window, after, change, replay) {
+      after.steps[after.steps.size - 1].event.attempt.outcome == :delivered
+    }
+  } by {
+    prove is_after_release(before, delivery)
+    prove every step in replay.path { step.event.attempt.at <= delivery.attempt.at }
+    the_latest_delivery_comes_last(replay.path, delivery)
+  }
 }
 
 // Feeding the same reports again changes nothing and reports nothing, even with another window.
@@ -45,6 +65,24 @@ pub proof fn nothing_counts_twice(
     is_update(after, events, new_window, again, second_change)
 
   claim again == after, second_change is none
+}
+
+// No report that's dated up to a release ever counts, whenever it's fed and whatever comes with it.
+// Only another release changes `released_at`, and never to an earlier time.
+pub proof fn a_release_is_final(
+  before: History,
+  at: Moment,
+  events: [Event],
+  window: Window,
+  after: History,
+  change: Change?,
+) {
+  require before.released_at is some(latest) and at <= latest
+  require is_update(before, events, window, after, change)
+
+  claim after.released_at == before.released_at
+  claim every step in after.steps { step.event.attempt.at > at }
+  claim if every event in events { event.attempt.at <= at } { after == before and change is none }
 }
 
 // Whether the reports that a move cites would be reason enough for it, with nothing else at hand.
@@ -106,15 +144,34 @@ pub proof fn no_change_is_silent(
   } by {
     nothing_moves_between_turning_points(replay.path, replay.kept, replay.path.size)
     if replay.kept < before.steps.size {
-      a_late_report_comes_first(before.steps, events, window, replay.path, replay.kept)
+      a_late_report_comes_first(
+        before.steps,
+        since_release(before, events),
+        window,
+        replay.path,
+        replay.kept,
+      )
     }
   }
 }
 
-// These two show that `is_history_of` holds after any number of runs with one window. The promises
-// below them start from that.
+// These three show that `is_history_of` holds after any number of releases, and of runs with one
+// window. The promises below them start from that.
 pub proof fn a_new_history_has_no_mail(window: Window) {
   claim is_history_of(History.new(), [], window)
+}
+
+pub proof fn a_release_adds_no_mail(
+  before: History,
+  mail: [Event],
+  window: Window,
+  at: Moment,
+  after: History,
+) {
+  require is_history_of(before, mail, window)
+  require has_nothing_after(before, at), is_just_released(after, at)
+
+  claim is_history_of(after, mail, window)
 }
 
 pub proof fn a_run_adds_its_mail(
@@ -140,8 +197,17 @@ pub proof fn a_run_adds_its_mail(
       a_remaining_step_follows_the_ladder(replay.path, after.steps, i, window)
     }
 
-    prove every event in mail + events { accounts_for(after.steps, event) } by {
-      a_replay_forgets_nothing(before.steps, events, window, replay.path, replay.kept, event)
+    prove every event in mail + events {
+      not is_after_release(after, event) or accounts_for(after.steps, event)
+    } by {
+      a_replay_forgets_nothing(
+        before.steps,
+        since_release(before, events),
+        window,
+        replay.path,
+        replay.kept,
+        event,
+      )
       what_remains_accounts_for(replay.path, after.steps, event)
     }
 
@@ -161,6 +227,7 @@ pub proof fn order_makes_no_difference(
   require is_history_of(one, mail, window), is_history_of(other, other_mail, window)
   require every event in mail { has_same(other_mail, event) }
   require every event in other_mail { has_same(mail, event) }
+  require one.released_at == other.released_at
 
   claim one.state() == other.state(), one.count == other.count
 
@@ -189,6 +256,7 @@ pub proof fn a_dead_address_is_stopped(
   window: Window,
 ) {
   require is_history_of(history, mail, window), is_unbroken_run(run, mail, window)
+  require is_after_release(history, run[0])
 
   claim if run.size >= 3 { history.state() is :suspended | :quarantined }
   claim if run.size >= 4 { history.state() == :quarantined }
@@ -233,6 +301,7 @@ pub proof fn a_live_address_is_not_stopped(history: History, mail: [Event], wind
   require is_history_of(history, mail, window), history.state() is :suspended | :quarantined
 
   claim is_reason_to_stop(run_behind(history.steps), mail, window)
+  claim every bounce in run_behind(history.steps) { is_after_release(history, bounce) }
   claim run_behind(history.steps).size == if history.state() == :suspended { 3 } else { 4 }
 
   steps = history.steps

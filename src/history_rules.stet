@@ -73,6 +73,32 @@ pub spec fn accounts_for(steps: [Step], event: Event) -> Bool {
       and event.key() < steps[0].event.key())
 }
 
+pub spec fn has_nothing_after(history: History, at: Moment) -> Bool {
+  (every step in history.steps { step.event.attempt.at <= at })
+    and not (history.released_at is some(earlier) and earlier > at)
+}
+
+pub spec fn is_just_released(history: History, at: Moment) -> Bool {
+  history.released_at == at
+    and history.steps.size == 0
+    and history.state() == :active
+    and history.count == 0
+}
+
+spec fn is_after_release(history: History, event: Event) -> Bool {
+  match history.released_at {
+    some(at) => event.attempt.at.micros() > at.micros()
+    none => true
+  }
+}
+
+spec fn since_release(history: History, events: [Event]) -> [Event] {
+  claim every event in result { events.has(event) and is_after_release(history, event) }
+  claim every event in events { not is_after_release(history, event) or result.has(event) }
+
+  events.filter(event => is_after_release(history, event))
+}
+
 // Whether `path` is the steps `before`, with the new ones among `events` in their places.
 spec fn is_replay(
   before: [Step],
@@ -174,10 +200,12 @@ spec fn is_update_with(
   change: Change?,
   replay: Replay,
 ) -> Bool {
-  is_replay(before.steps, events, window, replay.path, replay.kept)
+  fresh = since_release(before, events)
+  is_replay(before.steps, fresh, window, replay.path, replay.kept)
+    and after.released_at == before.released_at
     and is_what_remains(replay.path, after.steps)
     and is_count(after.steps, after.count, window)
-    and is_told(change, before, events, after, replay)
+    and is_told(change, before, fresh, after, replay)
 }
 
 // All that recording `events` does to a history, and what it reports.
@@ -189,7 +217,7 @@ pub spec fn is_update(
   change: Change?,
 ) -> Bool {
   opaque
-  if every event in events { accounts_for(before.steps, event) } {
+  if every event in since_release(before, events) { accounts_for(before.steps, event) } {
     return after == before and change is none
   }
 
@@ -201,7 +229,9 @@ pub spec fn is_update(
 // Whether `history` is what all of `mail` comes to, if every run has used the same window.
 pub spec fn is_history_of(history: History, mail: [Event], window: Window) -> Bool {
   steps = history.steps
-  (every event in mail { accounts_for(steps, event) })
+  (every event in mail {
+    not is_after_release(history, event) or accounts_for(steps, event)
+  })
     and (every step in steps { mail.has(step.event) })
     and (every i in 0..steps.size { follows_ladder(steps, i, window) })
     and (every i in 1..steps.size { steps[i].event.attempt.outcome != :delivered })

@@ -13,8 +13,17 @@ import ./report
 import ./roster { Obstacle, Roster }
 import ./subscribers { Subscriber }
 
-// No change is saved until it has been reported, and there's no other way to write a file.
-claim before save_states(_, _, _) { print_report returned _ or print_release_report returned _ }
+// No change is saved until it has been reported, what's saved is what that change led to, and
+// there's no other way to write a file.
+claim before save_states(_, _, saved) {
+  (last Roster.record(updated, _, _) returned _
+      and print_report returned _
+      and identical(saved, updated))
+    or (last Roster.release(released, _, _) returned _
+      and print_release_report returned _
+      and identical(saved, released))
+}
+
 claim never uses files except [files.read, save_states]
 
 // The run is on the mail that was read, with the window that was asked for.
@@ -35,7 +44,7 @@ claim before Roster.record(recipients, _, _) {
   }
 }
 
-// What's reported and what's saved are that run's results.
+// What's reported is that run's result.
 claim before report.print_entries(printed, skipped) {
   last Roster.record returned changes
     and printed == changes
@@ -43,9 +52,22 @@ claim before report.print_entries(printed, skipped) {
     and skipped == mail.skipped
 }
 
-claim before save_states(_, _, saved) {
-  (last Roster.record(updated, _, _) returned _ and identical(saved, updated))
-    or (last Roster.release(released, _, _) returned _ and identical(saved, released))
+// A release starts from the states that were read, and is at the time that was asked for. That's
+// never over 24 hours ahead of the clock.
+claim before Roster.release(recipients, _, at) {
+  last file_changes.snapshot returned as_read
+    and last Roster.decode(source) returned decoded
+    and as_read.bytes is some(saved)
+    and source == saved
+    and identical(recipients, decoded)
+    and last cli.read<Command>(_, _, _, _, _) returned :release(_, _, settings)
+    and last Clock.now returned now
+    and at == (settings.at else now.round_down(1s))
+    and at <= now + 24h
+}
+
+claim before report.print_releases(printed, printed_time) {
+  last Roster.release(_, _, at) returned moved and printed == moved and printed_time == at
 }
 
 // Moves a mailing list's recipients along the bounce ladder.
@@ -136,6 +158,8 @@ fn print_report(changes: [(Text, Change)], mail: Batch) {
 }
 
 fn print_release_report(moved: [(Text, State)], at: Moment) {
+  claim if succeeds { report.print_releases returned _ }
+
   report.print_releases(moved, at) catch e {
     fail Failure.write_failed("the report is incomplete, so nothing was saved: {e.unquoted()}")
   }

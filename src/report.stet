@@ -80,6 +80,12 @@ fn release_paragraph(address: Str, from: State, at: Moment) -> Text {
 fn releases_total(count: Int) -> Text { "{count.with_noun("recipient", "recipients")} moved\n" }
 
 pub fn print_releases(moved: [(Text, State)], at: Moment) {
+  claim if succeeds {
+    io.printed()
+      == moved.flat_map(entry => release_paragraph(entry.0, entry.1, at).bytes)
+        + releases_total(moved.size).bytes
+  }
+
   io.with_stdout(add => {
     for (address, from) in moved { add(release_paragraph(address, from, at)) }
     add(releases_total(moved.size))

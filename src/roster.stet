@@ -1,6 +1,6 @@
 // Every recipient that a report has ever named.
 import json { Json }
-import ./history { Change, Event, History, is_update }
+import ./history { Change, Event, History, has_nothing_after, is_just_released, is_update }
 import ./inherited { Inherited, Reading, was_counted }
 import ./ladder { State, Window }
 
@@ -159,22 +159,84 @@ pub type Obstacle = unknown | recorded_later(Moment)
 pub data NotReleased { obstacles: List<(Text, Obstacle)> }
 
 fn Roster.obstacle(self, address: Text, at: Moment) -> Obstacle? {
+  claim (result is none) == @can_release(address, at)
+
   recipient = @recipients.get(address) else return :unknown
   if recipient.latest() is some(latest) and latest > at { :recorded_later(latest) } else { none }
 }
 
+spec fn Roster.can_release(self, address: Text, at: Moment) -> Bool {
+  @recipients.get(address) is some(recipient) and has_nothing_after(recipient, at)
+}
+
+spec fn tells_releases(moved: [(Text, State)], before: Roster, addresses: [Text]) -> Bool {
+  (every entry in moved {
+    addresses.has(entry.0) and entry.1 == before.history_of(entry.0).state() and entry.1 != :active
+  })
+    and (every address in addresses {
+      before.history_of(address).state() == :active or moved.any(entry => entry.0 == address)
+    })
+    and (every i in 1..moved.size { moved[i - 1].0 < moved[i].0 })
+}
+
+fn Roster.inactive_among(self, addresses: [Text]) -> List<(Text, State)> {
+  proved require every address in addresses { @recipients.has(address) }
+  proved require every i in 0..addresses.size {
+    every j in i + 1..addresses.size { addresses[i] < addresses[j] }
+  }
+
+  claim tells_releases(result, self, addresses)
+
+  var inactive = List<(Text, State)>()
+  for index, address in addresses {
+    invariant tells_releases(inactive, self, addresses[..index])
+
+    state = @recipients[address].state()
+    if state != :active { inactive.push((address, state)) }
+  }
+
+  inactive
+}
+
 // Releases all of these addresses or none. Returns who moved and from where, in order of address.
 pub fn Roster.release(edit self, addresses: [Text], at: Moment) -> List<(Text, State)> {
+  claim succeeds == every address in addresses { (old self).can_release(address, at) }
+  claim if fails { identical(self, old self) }
+  claim identical(@inherited, old @inherited)
+
+  // Just those who are named are released.
+  claim if succeeds {
+    every address: Text {
+      if addresses.has(address) {
+        @recipients.get(address) is some(after) and is_just_released(after, at)
+      } else {
+        @recipients.get(address) == (old @recipients).get(address)
+      }
+    }
+  }
+
+  // Each of them who wasn't active is reported once, and nobody else is.
+  claim if succeeds { tells_releases(result, old self, addresses) }
+
   var named = addresses.sorted()
   named.dedup()
   obstacles = named.filter_map(address => (address, try @obstacle(address, at)))
+  prove every entry in obstacles { addresses.has(entry.0) and not @can_release(entry.0, at) }
+  prove obstacles.is_empty() or not @can_release(obstacles[0].0, at)
   if not obstacles.is_empty() { fail NotReleased { obstacles } }
 
-  var moved = List<(Text, State)>()
-  for address in named {
-    edit recipient = @recipients.get(address) else panic("an unknown address is an obstacle")
-    if recipient.state() != :active { moved.push((address, recipient.state())) }
-    recipient.release(at)
+  prove every address in named { @can_release(address, at) }
+  moved = @inactive_among(named)
+  for index, address in named {
+    invariant every other: Text {
+      if named[..index].has(other) {
+        @recipients.get(other) is some(after) and is_just_released(after, at)
+      } else {
+        @recipients.get(other) == (old @recipients).get(other)
+      }
+    }
+
+    @recipients[address].release(at)
   }
 
   moved
