@@ -70,6 +70,17 @@ claim before report.print_releases(printed, printed_time) {
   last Roster.release(_, _, at) returned moved and printed == moved and printed_time == at
 }
 
+// Who is due is decided on the subscribers and states that were read, as it was asked.
+claim before mailing.plan(everyone, recipients, at, window) {
+  last subscribers.parse returned parsed
+    and everyone == parsed
+    and last Roster.decode returned decoded
+    and identical(recipients, decoded)
+    and last cli.read<Command>(_, _, _, _, _) returned :due(_, _, settings)
+    and window == settings.window
+    and (settings.at is none or settings.at == at)
+}
+
 // Moves a mailing list's recipients along the bounce ladder.
 type Command =
   // read mbox files, report who moved and why, and save the new states
@@ -208,6 +219,14 @@ fn list(states: cli.File) -> u8 {
 
 fn due(states: cli.File, file: cli.FileOrDash, settings: DueSettings) -> u8 {
   claim never uses files except [files.read]
+  claim if succeeds { report.print_due returned _ or report.print_held returned _ }
+  claim before report.print_due(printed) {
+    not settings.held and last mailing.plan returned planned and printed == planned.due
+  }
+
+  claim before report.print_held(printed) {
+    settings.held and last mailing.plan returned planned and printed == planned.held
+  }
 
   // The states are read last, since the subscribers may be slow to come down a pipe.
   everyone = read_subscribers(file)

@@ -95,6 +95,10 @@ pub fn print_releases(moved: [(Text, State)], at: Moment) {
 fn due_line(subscriber: Subscriber) -> List<u8> { concat([subscriber.line, "\n"]) }
 
 pub fn print_due(due: [Subscriber]) {
+  claim if succeeds {
+    io.printed() == due.flat_map(subscriber => due_line(subscriber))
+  }
+
   io.with_stdout(add => for subscriber in due { add(due_line(subscriber)) })
 }
 
@@ -108,5 +112,7 @@ fn held_line(hold: Hold) -> Text {
 }
 
 pub fn print_held(held: [Hold]) {
+  claim if succeeds { io.printed() == held.flat_map(hold => held_line(hold).bytes) }
+
   io.with_stdout(add => for hold in held { add(held_line(hold)) })
 }

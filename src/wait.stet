@@ -30,8 +30,45 @@ table days_suspended(steps_in_suspension: Size) -> Int {
   else  => 160
 }
 
+// Whether the last `n` steps are soft bounces, all within the window of the latest.
+spec fn ends_in_soft_row(steps: [Step], n: Int, window: Window) -> Bool {
+  0 < n <= steps.size and every i in steps.size - n..steps.size {
+    (attempt, latest) = (steps[i].event.attempt, steps[steps.size - 1].event.attempt)
+    attempt.outcome == :soft and latest.at.micros() - attempt.at.micros() <= window.micros()
+  }
+}
+
+// Whether there have been at least `n` bounces since the one that suspended the address.
+spec fn has_bounced_in_suspension(steps: [Step], n: Int) -> Bool {
+  0 <= n < steps.size and every i in steps.size - n - 1..steps.size { steps[i].state == :suspended }
+}
+
+// The waits in README.md. This takes no numbers from the code.
+pub spec fn promised_wait(history: History, window: Window) -> Wait? {
+  steps = history.steps
+  if history.state() == :active { return none }
+  if history.state() == :quarantined { return :endless }
+  latest = steps[steps.size - 1].event.attempt
+  if history.state() == :retry { return :until(latest.at + 12h) }
+  if history.state() == :backoff {
+    if latest.outcome == :hard { return :until(latest.at + 2 * 24h) }
+    if ends_in_soft_row(steps, 4, window) { return :until(latest.at + 8 * 24h) }
+    if ends_in_soft_row(steps, 3, window) { return :until(latest.at + 4 * 24h) }
+    if ends_in_soft_row(steps, 2, window) { return :until(latest.at + 2 * 24h) }
+    return :until(latest.at + 24h)
+  }
+
+  if has_bounced_in_suspension(steps, 4) { return :until(latest.at + 160 * 24h) }
+  if has_bounced_in_suspension(steps, 3) { return :until(latest.at + 80 * 24h) }
+  if has_bounced_in_suspension(steps, 2) { return :until(latest.at + 40 * 24h) }
+  if has_bounced_in_suspension(steps, 1) { return :until(latest.at + 20 * 24h) }
+  :until(latest.at + 10 * 24h)
+}
+
 // Returns none for a recipient who is always due.
 pub fn Wait.of(history: History, window: Window) -> Wait? {
+  claim result == promised_wait(history, window)
+
   latest = (try history.steps.last()).event.attempt.at
   match history.state() {
     :active => none
