@@ -186,6 +186,12 @@ pub fn History.record(edit self, events: [Event], window: Window) -> Change? {
 
   // This is the replay that `is_update` speaks of, before its older steps are dropped.
   spec path = @steps
+  prove every step in (old self).steps { has_step(path, step.event) }
+  prove every event in unseen { has_step(path, event) }
+  prove every event in fresh { accounts_for(path, event) } by {
+    cases accounts_for((old self).steps, event)
+  }
+
   prove is_replay((old self).steps, fresh, window, path, kept)
   moves = moves_from(@steps, kept)
   @count = ladder.hard_count(timeline.map(event => event.attempt), window)

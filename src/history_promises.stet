@@ -44,9 +44,7 @@ pub proof fn a_delivery_releases(
       after.steps[after.steps.size - 1].event.attempt.outcome == :delivered
     }
   } by {
-    prove is_after_release(before, delivery)
     prove every step in replay.path { step.event.attempt.at <= delivery.attempt.at }
-    the_latest_delivery_comes_last(replay.path, delivery)
   }
 }
 
