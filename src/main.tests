@@ -880,6 +880,17 @@ test "an early time or a short window has nobody judged again" with scenarios {
   })
 }
 
+test "a row of soft bounces may span 30 days unless the window is set" with scenarios {
+  (time_of_day, due_from) = each(("09:00:00", "04T09:00:00Z"), ("09:00:01", "02T09:00:01Z"))
+  last = mail("a3", 31, "ann@x", "4.4.7").replace("09:00:00", time_of_day)
+  with_tool(() => {
+    write_file("month", mail("a1", 1, "ann@x", "4.4.7") + mail("a2", 2, "ann@x", "4.4.7") + last)
+    _ = run_command("update states month")
+    expect run_command("due states - --held {on_the_12th}", input: "ann@x").stdout
+      == "ann@x\tbackoff\t2001-04-{due_from}\n"
+  })
+}
+
 test "with no time, it's the present that decides who is due" with scenarios {
   with_tool(() => {
     date = zone.format("%d %b %Y %H:%M:%S +0000", Clock.now())
