@@ -13,8 +13,8 @@
 8. New messages that hold only delay warnings never change where anyone ends up.
 9. A new bounce for a full mailbox, a message that's too large or a policy never takes anyone past
    backoff.
-10. Every subscriber is either due or held, never both. A quarantined one is never due, and an active
-    or unknown one always is.
+10. Every subscriber is either due or held, never both. A quarantined one is never due, and an
+    active or unknown one always is.
 11. Once I've released an address, no report dated up to that release ever counts against it,
     whenever I feed it.
 
@@ -72,11 +72,12 @@
   every time that they're read.
 - The report is printed before the states are saved, so after a failure it may be printed again.
 - A new file of states can be read only by its owner.
-- A wait runs from the latest recorded bounce, even if that's later than the TIME that `due` is given.
-  `due` takes states and bounces as they were recorded, so an old version's warning is a soft bounce.
+- A wait runs from the latest recorded bounce, even if that's later than the TIME that `due` is
+  given. `due` takes states and bounces as they were recorded, so an old version's warning is a soft
+  bounce.
 - Hard and soft bounces both double a suspended address's wait, however far apart they are.
-- A subscriber's address is read as an rfc822 recipient is, so comments in parentheses are ignored and
-  `\x{EB}` isn't decoded. A name needn't be UTF-8, and a byte-order mark may begin any line.
+- A subscriber's address is read as an rfc822 recipient is, so comments in parentheses are ignored
+  and `\x{EB}` isn't decoded. A name needn't be UTF-8, and a byte-order mark may begin any line.
 - A line of subscribers is an error if anything but a name or a comment is beside the address, as in
   `Gus gus@x`, `gus@x,` or `"gus@x"`, or if its name holds another address. The first one is given.
 - `release` takes an address as a line of subscribers has it or as `list` prints it, in any ASCII

@@ -2,11 +2,12 @@
 
 Stops a mailing list from sending to dead addresses, without punishing ones that fail now and then.
 It reads delivery status reports (RFC 3464) from mbox files, moves each recipient along this ladder,
-saves the new states, and reports who moved and because of which messages.
+saves the new states, and reports who moved and because of which messages. Before a mailing, it
+tells you whom to send to.
 
 | State | Reached from the one before it by |
 |-|-|
-| active | (where everyone starts, and where a delivery returns them with a count of zero) |
+| active | (where everyone starts, and where a delivery or a release returns them with a count of zero) |
 | retry | a bounce, hard or soft |
 | backoff | 2 bounces in a row within the window, hard or soft |
 | suspended | 3 hard bounces in a row within the window |
@@ -55,16 +56,68 @@ days unless you set it. Name the mailboxes in any order, and feed the same ones 
 |-|-|
 | 0 | Done. Mail that isn't a delivery report is listed as skipped. |
 | 1 | Done and saved, but some reports couldn't be used, or may hide a message. They're listed as skipped. |
-| 2 | The command line is wrong, or a mailbox or the states can't be read. Nothing was saved. |
+| 2 | The command line is wrong, a mailbox, the subscribers or the states can't be read, or a release is refused. Nothing was saved. |
 | 3 | The output or the states couldn't be written, or another run saved first. Run it again. |
 | 141 | The output's reader went away, as after `\| head`. Nothing was saved. |
+
+### Before a mailing
+Run `update`, so that the states have the latest reports. Then run `due`, and send to the lines that
+it prints.
+
+    $ tmp/main update tmp/states.json examples/bounces.mbox examples/successes.mbox --window 21d
+    ...
+    $ tmp/main due tmp/states.json examples/subscribers.txt --window 21d --at 2026-03-23T09:00:00Z
+    bob@example.com
+    Zoe Park <zoe@example.com>
+
+    $ tmp/main due tmp/states.json examples/subscribers.txt --held --at 2026-03-23T09:00:00Z
+    ann@example.com	suspended	2026-03-26T09:00:00Z
+
+Leave out `--at` to use the present. `--held` prints the others: each address, its state, and the
+time from which it's due or `never`, with tabs between them. `due` never changes the states, and
+exits with 0 even if it prints nobody. If the states are missing, it prints nobody and exits with 2.
+
+The subscribers are a file, or `-` for standard input. Each line has one address, bare or as
+`Name <address>`. Blank lines, lines that begin with `#`, surrounding spaces, CRs and a byte-order
+mark are ignored, and a repeated address keeps its first line. Any other line is an error, and then
+nobody is printed.
+
+A subscriber is due from the moment that their wait ends. It runs from their latest recorded bounce.
+
+| State | Wait |
+|-|-|
+| active, or not in the states | None. They're always due. |
+| retry | 12 hours |
+| backoff, if that bounce is hard | 2 days |
+| backoff, if it's soft | 1, 2, 4 or 8 days, for 1, 2, 3 or more soft bounces in a row within the window of it |
+| suspended | 10 days, doubled for each bounce since the one that suspended them, up to 160 days |
+| quarantined | They're never due. |
+
+The next post after a wait probes the address. Without success reports, an address that has
+recovered keeps its state, but stays due, since no new bounce starts another wait.
+
+### Releasing an address
+    $ tmp/main release tmp/states.json ann@example.com --at 2026-03-24T09:00:00Z
+    ann@example.com: suspended -> active, count 0
+      suspended -> active: released by hand at 2026-03-24T09:00:00Z
+
+    1 recipient moved
+
+This returns each address that you name to active with a count of zero, from any state, as a
+delivery would. No report that's dated up to the release counts against it again, and later bounces
+count afresh. One that's already active is released too, but isn't reported. The time is the present
+unless you set it, and the states keep it as `released_by_hand_at`.
+
+Nobody is released if the time is over 24 hours ahead of the clock, or if any of the addresses isn't
+in the states, or has a report or release recorded later than that time.
 
 ### If a message may be hidden
     skipped bounces.mbox #2 <b2@lists.example>: another message may be hidden after its end
 
 That report has counted, but a line after its closing MIME boundary begins with `From `, and nothing
 from there to the next message was read. To mend the mailbox, find that line and:
-- If it's a separator with no date, give it one, as in `From MAILER-DAEMON Mon Mar  2 09:00:00 2026`.
+- If it's a separator with no date, give it one, as in
+  `From MAILER-DAEMON Mon Mar  2 09:00:00 2026`.
 - If the report has a Content-Length field, which may span the next message, delete that field.
 - If the line is only text, put `>` before it.
 
@@ -73,11 +126,13 @@ message that's hidden in other mail gets no such notice, and nor does one that's
 with no closing boundary.
 
 ### States from an earlier version
-Earlier versions took a delay warning for a soft bounce, and every 5.x.x for a hard one. Their states
-still load, what they recorded stays as it was recorded, and feeding the same messages again changes
-nothing. So a 5.7.1 that's recorded as hard can still be part of a run that suspends an address. To
-have those messages judged anew, feed the mailboxes to a new file of states. Once this version
-has saved the states, earlier ones refuse them.
+States from any earlier version work with every command, but once this version has saved them,
+earlier ones refuse them.
+
+The first versions took a delay warning for a soft bounce, and every 5.x.x for a hard one. Their
+states still load, what they recorded stays as it was recorded, and feeding the same messages again
+changes nothing. So a 5.7.1 that's recorded as hard can still be part of a run that suspends an
+address. To have those messages judged anew, feed the mailboxes to a new file of states.
 
 ## Limits
 - Reports aren't authenticated, so anyone who can put mail in these mailboxes can move a recipient.
@@ -85,6 +140,11 @@ has saved the states, earlier ones refuse them.
   address there.
 - The default window suspends nobody on a monthly list, and a suspended address is only quarantined
   if it's still sent mail.
+- A probe only quarantines if it makes 4 hard bounces within the window. On a weekly list with the
+  default window, the first one does. If it comes too late for that, the waits soon outgrow the
+  window, and a dead address stays suspended and is probed every 160 days.
+- `due` doesn't know what you've sent, so a subscriber stays due until `update` records a bounce.
+- A new file of states has none of your releases, so old bounces count there again.
 - The window isn't saved, so give it on every run. Mending a wrong one (`1m` is a minute) takes a
   new file of states.
 - "relayed" and "expanded" are deliveries, since many live addresses get no other. So a dead address
@@ -100,10 +160,10 @@ The proofs start from each recipient's outcome and time, once those have been fo
 and end at the moves and states that are handed over to be worded and saved. They're about runs that
 finish, so they don't rule out a panic. src/history_promises.stet states the main ones.
 
-**Proved of each run,** whatever windows the earlier runs used:
+**Proved of each run of `update`,** whatever windows the earlier runs used:
 - The run is on the mail and the states that were read, with the window that was asked for. Each
-  recipient gets their own reports, less any that an earlier version counted, and nobody else
-  changes or is reported.
+  recipient gets their own reports, less any that an earlier version counted or that are dated up to
+  their release, and nobody else changes or is reported.
 - Each report becomes a step, unless it's a copy of one or is older than the latest delivery. No
   step is made up, and none is dropped unless it's older than that delivery. Steps are in time
   order, and feeding the same reports again changes nothing.
@@ -119,33 +179,56 @@ finish, so they don't rule out a panic. src/history_promises.stet states the mai
 - Every reported recipient and every skipped message is printed. The states are only saved after
   that has succeeded, they're the ones that the run led to, and only that save writes a file.
 
-**Proved of any number of runs** that start with no states and all use the same window:
+**Proved of any number of runs** that start with no states and all use the same window, with any
+releases between them:
 - The order of the reports, how they're split into runs, and copies of them make no difference to
-  anyone's state or count.
-- An address with 3 hard bounces within the window, and nothing but hard bounces since the first of
-  them, is suspended or quarantined. With 4, it's quarantined.
+  anyone's state or count, given the same latest release.
+- An address with 3 hard bounces within the window, and no release and nothing but hard bounces
+  since the first of them, is suspended or quarantined. With 4, it's quarantined.
 - Nobody is suspended without 3 different hard bounces within the window, with no soft bounce among
-  them and no delivery since the first. Quarantine takes 4.
+  them and no delivery or release since the first. Quarantine takes 4.
 
 These take it that each run reads back the states that the one before saved, which is only tested.
 
+**Proved of `due`,** once the subscribers' addresses have been read from their lines:
+- It goes by the states and subscribers that were read, and by the window and any time that were
+  asked for. It writes no file.
+- Every subscriber is either due or held, never both, and both lists are in the subscribers' order.
+  A quarantined one is never due, and an active or unknown one always is.
+- Anyone else is due just from the end of the wait that the table above gives, which is at most 160
+  days after their latest bounce.
+- It prints a line for each of those who are due, or with `--held` for each of the others.
+
+**Proved of `release`,** once the addresses have been read from the command line:
+- It starts from the states that were read. Its time is the one that was asked for, or else the
+  clock's, and is never over 24 hours ahead of the clock.
+- If the time is accepted, it releases everyone who is named if they're all in the states and have
+  nothing recorded later, and otherwise nobody. They end up active with a count of zero, and nobody
+  else changes.
+- The report has each of them who wasn't active, once, in order of address. It's printed before the
+  states are saved, and those are the ones that the release led to.
+- From then on, no report that's dated up to the release is a step, and feeding only such reports
+  changes nothing. A run never changes the time of a release, and a release never moves it back.
+
 **Proved of reading a report:**
-- "failed" is soft just with a status of class 4 or a refusal's code, and hard just with any other of
-  class 5. "delayed" gives no outcome. Only "delivered", "relayed" or "expanded", with class 2 or
+- "failed" is soft just with a status of class 4 or a refusal's code, and hard just with any other
+  of class 5. "delayed" gives no outcome. Only "delivered", "relayed" or "expanded", with class 2 or
   none, gives a delivery. Finding the action and status to look up is only tested, and so is finding
   a code in the Diagnostic-Code.
 - No new bounce that's cited with 5.2.2, 5.2.3, 5.3.4 or 5.7.x is hard.
 - What's found in a message is filed under its own address, and a message in which nothing is found
   names nobody to the run. That nothing is found in a message of warnings is only tested.
 
-**Proved of states from an earlier version:** opening them leaves every history as it was. From then
-on, a report is passed over just if it's a bounce that those histories had, or that's no later than
-their delivery, as that version judged it. Working out how it judged a message is only tested.
+**Proved of states from an earlier version:** opening them leaves every history as it was. If
+they're from the first versions, a report is passed over just if it's a bounce that those histories
+had, or that's no later than their delivery, as that version judged it. Working out how it judged a
+message is only tested.
 
 **Checked each time the states are read:** steps are in order and none is repeated, a delivery leads
 to active, a bounce goes at most one state up and a soft one not past backoff. The count is at most
-the number of hard bounces that the steps end with, and isn't zero if there's one. A file that
-breaks these is refused. Windows aren't saved, so they aren't checked.
+the number of hard bounces that the steps end with, and isn't zero if there's one. Every step is
+later than the release. A file that breaks these is refused. Windows aren't saved, so they aren't
+checked.
 
 **Only tested:**
 - Splitting a mailbox into messages and numbering them, noticing one that's hidden after a report,
@@ -153,10 +236,16 @@ breaks these is refused. Windows aren't saved, so they aren't checked.
   fields, comments, a Diagnostic-Code of several lines, an attached returned message and reports
   that are cut short. The reports in samples/ are hand-written in the shapes that five servers use,
   and weren't captured from real ones.
-- The wording of the report, which is compared in full with a simple model's, and of the list.
+- Finding the address in a line of subscribers or an argument of `release`, refusing other lines,
+  and keeping the first line of a repeated address.
+- The wording of `update`'s report, which is compared in full with a simple model's, and of what the
+  other commands print.
 - The command line, the default window and the exit codes. That includes reading every mailbox
-  that's named, and saving the states to the file that they were read from.
+  that's named, saving the states to the file that they were read from, refusing missing states,
+  that `due` goes by the clock if it's given no time, and that `release` accepts any time up to 24
+  hours ahead.
 - That crashes, disk failures and simultaneous runs leave the old states or the new ones.
 
 A run holds all the states in memory. 1.2 million reports on 200,000 recipients took 12 s and 1 GB.
-States from an earlier version grow once, by about half, to remember what it counted.
+On those states, `due` took 2 s for 800,000 lines, and `release` took 2 s for 20,000 addresses.
+States from the first versions grow once, by about half, to remember what those counted.

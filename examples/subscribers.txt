@@ -1,0 +1,4 @@
+# The list's readers
+Ann Lee <Ann@example.com>
+bob@example.com
+Zoe Park <zoe@example.com>
