@@ -1,5 +1,12 @@
 # Notes
 
+## Open question
+- May the states keep a forgotten address and one time? If they kept nothing, feeding the same
+  mailbox again would count its reports twice and quarantine it again, even after a release, against
+  rules 5 and 11. So they keep the time of its latest report or release, and only a report that's
+  dated after that is new and brings it back. One that comes late and is dated no later is passed
+  over too, just as it would have been forgotten had it come in order.
+
 ## Rules that must always hold
 1. Nobody is suspended or quarantined except by consecutive hard bounces that all fall within the
    window, and an address that keeps bouncing like that does get there.
@@ -8,7 +15,7 @@
 4. A single step never moves anyone more than one state up.
 5. No message counts twice, even one that an earlier version recorded, and the order in which I feed
    the mailboxes doesn't change where anyone ends up.
-6. Every change is reported, with the messages or the release that caused it.
+6. Every change is reported, with the messages, the release or the prune that caused it.
 7. A failed or interrupted run never damages or loses the saved states.
 8. New messages that hold only delay warnings never change where anyone ends up.
 9. A new bounce for a full mailbox, a message that's too large or a policy never takes anyone past
@@ -17,6 +24,9 @@
     active or unknown one always is.
 11. Once I've released an address, no report dated up to that release ever counts against it,
     whenever I feed it.
+12. Pruning never changes a subscriber's state, count or wait.
+13. Right after a prune, `list` shows only subscribers, and every address that it lost has been
+    printed.
 
 ## Other rules
 - Any bounce can lead to retry or backoff. A soft one interrupts a run of hard ones.
@@ -84,3 +94,6 @@
   case, and names every one that it refuses. With no `--at`, the time is the present whole second.
 - A release may have the same time as the latest report or release. One that's dated ahead takes
   effect at once, and no bounce counts until after its time.
+- A bounce on a forgotten address is also passed over if the first versions would have dated it no
+  later than the time that's kept. That time outlasts the address's return, and never moves back.
+- An address in the states that no line of subscribers could spell is forgotten like any other.
