@@ -8,6 +8,16 @@ import ./ladder { Attempt }
 // A report on a recipient as it's judged today, and the attempt that earlier versions found in it.
 pub data Reading { event: Event, former: Attempt }
 
+// Whether today's version and the earlier ones both take this for a bounce.
+fn Reading.is_bounce(self) -> Bool {
+  @event.attempt.outcome != :delivered and @former.outcome != :delivered
+}
+
+// Whether this is dated no later than `at`, or is a bounce that earlier versions dated so.
+pub fn Reading.is_up_to(self, at: Moment) -> Bool {
+  @event.attempt.at <= at or (@is_bounce() and @former.at <= at)
+}
+
 pub data Bounce { attempt: Attempt, id: Text }
 
 // `delivered_at` is the time of the delivery that the history began with.
@@ -41,10 +51,16 @@ pub fn Inherited.of(history: History) -> Inherited {
 // Whether earlier versions would have found nothing new in this bounce. Deliveries are judged as
 // they always were, so they're left to the history.
 pub fn Inherited.has(self, reading: Reading) -> Bool {
-  if reading.event.attempt.outcome == :delivered or reading.former.outcome == :delivered {
-    return false
-  }
-
+  if not reading.is_bounce() { return false }
   (@delivered_at is some(at) and reading.former.at <= at)
     or @bounces.has(Bounce { attempt: reading.former, id: reading.event.message.id })
+}
+
+// The time of the latest report that earlier versions recorded.
+pub fn Inherited.latest(self) -> Moment? {
+  later_of(@delivered_at, @bounces.map(bounce => bounce.attempt.at).max())
+}
+
+pub fn later_of(one: Moment?, other: Moment?) -> Moment? {
+  if one is some(first) and other is some(second) { max(first, second) } else { one else other }
 }

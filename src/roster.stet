@@ -1,21 +1,42 @@
-// Every recipient that a report has ever named.
+// Every recipient that a report has named, unless they've been forgotten since.
 import json { Json }
 import ./history { Change, Event, History, has_nothing_after, is_just_released, is_update }
-import ./inherited { Inherited, Reading, was_counted }
+import ./inherited { Inherited, Reading, later_of, was_counted }
 import ./ladder { State, Window }
 
 // `recipients` has no default, so that some other JSON file isn't taken for an empty roster.
 // `inherited` is empty unless an earlier version began these states.
-pub type Roster { pub readonly recipients: Map<Text, History>, inherited: Map<Text, Inherited> }
+pub type Roster {
+  pub readonly recipients: Map<Text, History>,
+  inherited: Map<Text, Inherited>,
+  // For each address that was ever forgotten, the time of the latest report or release that went
+  // with it. The mailboxes may still hold those reports, and they mustn't count again.
+  forgotten_up_to: Map<Text, Moment>,
+}
 
 Roster is Json {
   is_saved = true
+  version = 4
+
+  fn upgrade(take old: RosterV3) -> Roster {
+    claim identical(result.recipients, old.recipients), identical(result.inherited, old.inherited)
+    claim result.forgotten_up_to.is_empty()
+
+    Roster { recipients: old.recipients, inherited: old.inherited, forgotten_up_to: Map() }
+  }
+}
+
+// The states as they were saved before anyone could be forgotten. The program that wrote those has
+// to refuse today's, or it would count the forgotten reports again.
+type RosterV3 { recipients: Map<Text, History>, inherited: Map<Text, Inherited> }
+
+RosterV3 is Json {
   version = 3
 
-  fn upgrade(take old: RosterV2) -> Roster {
+  fn upgrade(take old: RosterV2) -> RosterV3 {
     claim identical(result.recipients, old.recipients), identical(result.inherited, old.inherited)
 
-    Roster { recipients: old.recipients, inherited: old.inherited }
+    RosterV3 { recipients: old.recipients, inherited: old.inherited }
   }
 }
 
@@ -46,9 +67,9 @@ type RosterV1 { recipients: Map<Text, History> }
 RosterV1 is Json
 
 pub fn Roster.new() -> Roster {
-  claim result.recipients.is_empty(), result.inherited.is_empty()
+  claim result.recipients.is_empty(), result.inherited.is_empty(), result.forgotten_up_to.is_empty()
 
-  Roster { recipients: Map(), inherited: Map() }
+  Roster { recipients: Map(), inherited: Map(), forgotten_up_to: Map() }
 }
 
 pub fn Roster.decode(saved: [u8]) -> Roster { json.decode_saved<Roster>(saved) }
@@ -63,34 +84,46 @@ spec fn is_inherited(inherited: Map<Text, Inherited>, address: Text, reading: Re
   inherited.get(address) is some(known) and known.has(reading)
 }
 
-// The events of those readings that earlier versions haven't counted.
-fn uncounted(readings: [Reading], inherited: Map<Text, Inherited>, address: Text) -> List<Event> {
-  claim every reading in readings {
-    is_inherited(inherited, address, reading) or result.has(reading.event)
-  }
+spec fn Roster.is_forgotten(self, address: Text, reading: Reading) -> Bool {
+  @forgotten_up_to.get(address) is some(at) and reading.is_up_to(at)
+}
 
+spec fn Roster.passes_over(self, address: Text, reading: Reading) -> Bool {
+  is_inherited(@inherited, address, reading) or @is_forgotten(address, reading)
+}
+
+// The events of those readings that earlier versions haven't counted, and that weren't forgotten.
+fn Roster.uncounted(self, address: Text, readings: [Reading]) -> List<Event> {
+  claim every reading in readings { @passes_over(address, reading) or result.has(reading.event) }
   claim every event in result {
     any reading in readings {
-      reading.event == event and not is_inherited(inherited, address, reading)
+      reading.event == event and not @passes_over(address, reading)
     }
   }
 
   readings
-    .filter(reading => not (inherited.get(address) is some(known) and known.has(reading)))
+    .filter(reading => not (@inherited.get(address) is some(known) and known.has(reading)))
+    .filter(reading => not (@forgotten_up_to.get(address) is some(at) and reading.is_up_to(at)))
     .map(reading => reading.event)
 }
 
-// Whether `after` and `changes` are what this recipient's own events and no others lead to.
+// Whether `recorded` and `changes` are what this recipient's own events and no others lead to.
 spec fn is_recorded(
   before: Roster,
   address: Text,
   readings: [Reading],
   window: Window,
-  after: History,
+  recorded: History?,
   changes: [(Text, Change)],
 ) -> Bool {
   history = before.history_of(address)
-  own_events = uncounted(readings, before.inherited, address)
+  own_events = before.uncounted(address, readings)
+  if own_events.is_empty() {
+    return recorded == before.recipients.get(address)
+      and every entry in changes { entry.0 != address }
+  }
+
+  after = recorded else return false
   (every entry in changes {
     entry.0 != address or is_update(history, own_events, window, after, entry.1)
   })
@@ -107,8 +140,7 @@ spec fn is_run(
   changes: [(Text, Change)],
 ) -> Bool {
   (every address, readings in events {
-    after.recipients.get(address) is some(history)
-      and is_recorded(before, address, readings, window, history, changes)
+    is_recorded(before, address, readings, window, after.recipients.get(address), changes)
   })
     and (every address: Text {
       events.has(address) or after.recipients.get(address) == before.recipients.get(address)
@@ -124,7 +156,7 @@ pub fn Roster.record(
   window: Window,
 ) -> List<(Text, Change)> {
   claim is_run(old self, events, window, self, result)
-  claim identical(@inherited, old @inherited)
+  claim identical(@inherited, old @inherited), identical(@forgotten_up_to, old @forgotten_up_to)
 
   var changes = List<(Text, Change)>()
   for address, readings in events {
@@ -140,11 +172,11 @@ pub fn Roster.record(
 
     invariant every done, its_events in events {
       _rest.has(done)
-        or (@recipients.get(done) is some(after)
-          and is_recorded(old self, done, its_events, window, after, changes))
+        or is_recorded(old self, done, its_events, window, @recipients.get(done), changes)
     }
 
-    own_events = uncounted(readings, @inherited, address)
+    own_events = @uncounted(address, readings)
+    if own_events.is_empty() { continue }  // Only a new report brings back a forgotten address.
     edit recipient = @recipients.get_or_insert(address, History.new())
     if recipient.record(own_events, window) is some(change) { changes.push((address, change)) }
   }
@@ -202,7 +234,7 @@ fn Roster.inactive_among(self, addresses: [Text]) -> List<(Text, State)> {
 pub fn Roster.release(edit self, addresses: [Text], at: Moment) -> List<(Text, State)> {
   claim succeeds == every address in addresses { (old self).can_release(address, at) }
   claim if fails { identical(self, old self) }
-  claim identical(@inherited, old @inherited)
+  claim identical(@inherited, old @inherited), identical(@forgotten_up_to, old @forgotten_up_to)
 
   // Just those who are named are released.
   claim if succeeds {
@@ -240,6 +272,27 @@ pub fn Roster.release(edit self, addresses: [Text], at: Moment) -> List<(Text, S
   }
 
   moved
+}
+
+// The time of the latest report or release that has been recorded on this address.
+fn Roster.latest(self, address: Text) -> Moment? {
+  recorded = later_of(@recipients.get(address)?.latest(), @inherited.get(address)?.latest())
+  later_of(recorded, @forgotten_up_to.get(address))
+}
+
+// Forgets everyone who isn't subscribed. Returns them and their states, in order of address.
+pub fn Roster.prune(edit self, subscribed: Set<Text>) -> List<(Text, State)> {
+  var leavers = List<(Text, State)>()
+  for address, recipient in @recipients {
+    if subscribed.has(address) { continue }
+    leavers.push((address, recipient.state()))
+    if @latest(address) is some(at) { @forgotten_up_to[address] = at }
+  }
+
+  @recipients.retain((address, _) => subscribed.has(address))
+  @inherited.retain((address, _) => subscribed.has(address))
+  leavers.sort_by(((address, _)) => address[..])
+  leavers
 }
 
 // A line for each recipient, in order of address: the address, the state and the count.

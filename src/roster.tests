@@ -30,11 +30,103 @@ test "a run leaves alone whoever its mail doesn't name" {
   expect roster.listing() == "ann\tretry\t0\nbob\tretry\t1\ncy\tbackoff\t2\n"
 }
 
-test "states from before there were releases are read as they were saved" {
+test "states from before there were releases or prunes are read as they were saved" {
+  version = each("2", "3")
   var history = History.new()
   _ = history.record([on(0, :hard).event], 48h)
   recipients = json.encode(Map.of_pairs([("ann", history)]))
   inherited = json.encode(Map.of_pairs([("ann", Inherited.of(history))]))
-  fields = `"recipients":` + recipients + `,"inherited":` + inherited + "}\n"
-  expect Roster.decode(`{"stet_version":2,` + fields).encode() == `{"stet_version":3,` + fields
+  fields = `"recipients":` + recipients + `,"inherited":` + inherited
+  expect Roster.decode(`{"stet_version":` + version + "," + fields + "}\n").encode()
+    == `{"stet_version":4,` + fields + `,"forgotten_up_to":{}}` + "\n"
+}
+
+fn Roster.feed(edit self, address: Text, readings: List<Reading>) {
+  _ = @record(Map.of_pairs([(address, readings)]), 30 * 24h)
+}
+
+fn day(number: Int) -> Moment { Moment.epoch() + 24h * number }
+
+test "only a report that's later than all the forgotten ones brings an address back" {
+  (reading, listing) = each(
+    (on(1, :hard), ""),
+    (on(2, :hard), ""),
+    (on(3, :soft), ""),
+    (on(3, :delivered), ""),
+    (on(4, :hard), "ann\tretry\t1\n"),
+    (on(4, :delivered), "ann\tactive\t0\n"),
+  )
+  var roster = Roster.new()
+  roster.feed("ann", [on(1, :hard), on(3, :hard)])
+  expect roster.prune(Set()) == [("ann", :backoff)]
+  roster.feed("ann", [reading])
+  roster.feed("ann", [on(1, :hard), on(3, :hard)])
+  expect roster.listing() == listing
+}
+
+test "a release still holds once its address is forgotten" {
+  var roster = Roster.new()
+  roster.feed("ann", [on(1, :hard)])
+  _ = roster.release(["ann"], day(5))
+  expect roster.prune(Set()) == [("ann", :active)]
+  roster.feed("ann", [on(1, :hard), on(4, :hard), on(5, :hard)])
+  expect roster.listing() == ""
+  roster.feed("ann", [on(5, :hard), on(6, :hard)])
+  expect roster.listing() == "ann\tretry\t1\n"
+}
+
+test "a forgotten bounce doesn't count at a later time than the first versions gave it" {
+  (outcome, listing) = each((Outcome.soft, ""), (Outcome.delivered, "ann\tactive\t0\n"))
+  var earlier = Roster.new()
+  earlier.feed("ann", [on(1, :hard)])
+  var roster = Roster.decode(json.encode(RosterV1 { recipients: earlier.recipients }))
+  _ = roster.prune(Set())
+  expect roster.inherited.is_empty()
+  roster.feed("ann", [Reading { ..on(2, outcome), former: on(1, :hard).former }])
+  expect roster.listing() == listing
+}
+
+type Person = ann | bob
+type Day = Int where 0 <= it <= 9
+type Action = feed(Person, Day, Outcome) | release(Person, Day) | prune(Person)
+
+// The model never prunes. It builds each history anew, from what's dated after the time up to which
+// its address was last forgotten.
+test "after any prunes, everyone stands where their later reports alone would put them" (
+  actions: List<Action>,
+) {
+  var roster = Roster.new(), fed = List<(Text, Reading)>()
+  var latest = Map<Text, Int>(), released = Map<Text, Int>(), forgotten = Map<Text, Int>()
+  for action in actions {
+    match action {
+      :feed(person, number, outcome) => {
+        roster.feed(person.name, [on(number, outcome)])
+        fed.push((person.name, on(number, outcome)))
+        latest[person.name] = max(latest.get(person.name) else 0, number)
+      }
+      :release(person, number) => {
+        _ = roster.release([person.name], day(number)) catch _ { continue }
+        released[person.name] = number
+        latest[person.name] = number
+      }
+      :prune(subscriber) => {
+        _ = roster.prune(Set.of([copy subscriber.name]))
+        for address, number in latest {
+          if address != subscriber.name { forgotten[address] = number }
+        }
+      }
+    }
+
+    var model = Roster.new()
+    for address, number in latest {
+      if forgotten.get(address) == number { continue }
+      start = max(forgotten.get(address) else -1, released.get(address) else -1)
+      later = fed.filter(((to, reading)) => to == address and reading.event.attempt.at > day(start))
+      model.recipients[address] = History.new()
+      model.feed(address, later.map(((_, reading)) => reading))
+    }
+
+    expect roster.listing() == model.listing()
+    expect Roster.decode(roster.encode()) == roster
+  }
 }
