@@ -22,6 +22,9 @@ claim before save_states(_, _, saved) {
     or (last Roster.release(released, _, _) returned _
       and print_release_report returned _
       and identical(saved, released))
+    or (last Roster.prune(pruned, _) returned _
+      and print_prune_report returned _
+      and identical(saved, pruned))
 }
 
 claim never uses files except [files.read, save_states]
@@ -91,6 +94,8 @@ type Command =
   | due(states: cli.File, subscribers: cli.FileOrDash, DueSettings)
   // return addresses to active by hand, report who moved, and save the new states
   | release(states: cli.File, addresses: Addresses, ReleaseSettings)
+  // forget the addresses that aren't subscribers, print them, and save the new states
+  | prune(states: cli.File, subscribers: cli.FileOrDash)
 
 type Mailboxes = List<cli.File> where it.size > 0
 type Addresses = List<Text> where it.size > 0
@@ -141,10 +146,18 @@ fn snapshot_states(file: cli.File) -> file_changes.Snapshot {
   file_changes.snapshot(file.path()) catch e { fail Failure.read_failed("{e.unquoted()}") }
 }
 
+// For a change that makes no sense if there are no states yet.
+fn decode_snapshot(file: cli.File, as_read: file_changes.Snapshot) -> Roster {
+  saved = as_read.bytes else fail Failure.read_failed("{file.text()}: no such file or folder")
+  decode_states(file, saved)
+}
+
 fn read_states(file: cli.File) -> Roster {
   saved = io.read(file.path()) catch e { fail Failure.read_failed("{e.unquoted()}") }
   decode_states(file, saved)
 }
+
+fn name_of(file: cli.FileOrDash) -> Text { file.file()?.text() else "standard input" }
 
 fn read_subscribers(file: cli.FileOrDash) -> List<Subscriber> {
   contents = io.reader_or_stdin(file.path()).read_all() catch e {
@@ -152,7 +165,7 @@ fn read_subscribers(file: cli.FileOrDash) -> List<Subscriber> {
   }
 
   subscribers.parse(contents) catch bad_line {
-    name = file.file()?.text() else "standard input"
+    name = name_of(file)
     fail Failure.read_failed("{name}: line {bad_line.number} isn't one address, or Name <address>")
   }
 }
@@ -172,6 +185,12 @@ fn print_release_report(moved: [(Text, State)], at: Moment) {
   claim if succeeds { report.print_releases returned _ }
 
   report.print_releases(moved, at) catch e {
+    fail Failure.write_failed("the report is incomplete, so nothing was saved: {e.unquoted()}")
+  }
+}
+
+fn print_prune_report(forgotten: [(Text, State)]) {
+  report.print_forgotten(forgotten) catch e {
     fail Failure.write_failed("the report is incomplete, so nothing was saved: {e.unquoted()}")
   }
 }
@@ -250,8 +269,7 @@ fn release(states: cli.File, names: [Text], asked_time: Moment?) -> u8 {
   claim if succeeds { save_states returned _ }
 
   as_read = snapshot_states(states)
-  saved = as_read.bytes else fail Failure.read_failed("{states.text()}: no such file or folder")
-  var recipients = decode_states(states, saved)
+  var recipients = decode_snapshot(states, as_read)
 
   // The clock is read after the states, so that it's not behind a release that has just been saved.
   now = Clock.now()
@@ -270,12 +288,28 @@ fn release(states: cli.File, names: [Text], asked_time: Moment?) -> u8 {
   0
 }
 
+fn prune(states: cli.File, file: cli.FileOrDash) -> u8 {
+  // The states are read last, since the subscribers may be slow to come down a pipe.
+  everyone = read_subscribers(file)
+  if everyone.is_empty() {
+    fail Failure.read_failed("{name_of(file)} has no subscribers, so nobody was forgotten")
+  }
+
+  as_read = snapshot_states(states)
+  var recipients = decode_snapshot(states, as_read)
+  forgotten = recipients.prune(Set.of(everyone.map(subscriber => subscriber.address)))
+  print_prune_report(forgotten)
+  save_states(states, as_read, recipients)
+  0
+}
+
 fn run(command: Command) -> u8 {
   match command {
     :update(states, mailboxes, settings) => update(states, mailboxes, settings.window)
     :list(states) => list(states)
     :due(states, file, settings) => due(states, file, settings)
     :release(states, names, settings) => release(states, names, settings.at)
+    :prune(states, file) => prune(states, file)
   }
 }
 

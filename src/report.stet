@@ -1,4 +1,4 @@
-// Words the report of who changed and why, and the lists of who is due and who is held.
+// Words the report of who changed and why, and the lists of who is forgotten, due or held.
 import io
 import printf
 import time
@@ -89,6 +89,20 @@ pub fn print_releases(moved: [(Text, State)], at: Moment) {
   io.with_stdout(add => {
     for (address, from) in moved { add(release_paragraph(address, from, at)) }
     add(releases_total(moved.size))
+  })
+}
+
+fn forgotten_line(address: Str, state: State) -> Text { "{address}: forgotten, was {state.name}\n" }
+
+fn forgotten_total(count: Int) -> Text {
+  gap = if count == 0 { "" } else { "\n" }
+  "{gap}{count.with_noun("recipient", "recipients")} forgotten\n"
+}
+
+pub fn print_forgotten(forgotten: [(Text, State)]) {
+  io.with_stdout(add => {
+    for (address, state) in forgotten { add(forgotten_line(address, state)) }
+    add(forgotten_total(forgotten.size))
   })
 }
 
