@@ -1,7 +1,7 @@
 #!/usr/bin/env python3
 """Runs a large list through the built program: five weekly mailings to each recipient, newest
-first, and one address that bounces every minute. It then asks who is due, and releases some. An
-argument sets the number of recipients."""
+first, and one address that bounces every minute. It then asks who is due, releases some and
+forgets others. An argument sets the number of recipients."""
 import email.utils
 import os
 import subprocess
@@ -106,3 +106,16 @@ released = [line.split()[0] for line in held[:20_000]]
 assert run("release", "apart", *released, *at).endswith(f"\n{len(released):,} recipients moved\n")
 assert run("update", "apart", "successes", "bounces") == again
 assert run("due", "apart", "-", "--held", *at, input=subscribers).splitlines() == held[20_000:]
+
+# Two in three have left, and feeding their reports again mustn't bring them back.
+listed = run("list", "apart").splitlines()
+stayers = listed[1::3]
+leavers = [line.split() for index, line in enumerate(listed) if index % 3 != 1]
+printed = "".join(f"{address}: forgotten, was {state}\n" for address, state, _ in leavers)
+subscribers = "\n".join(line.split()[0] for line in stayers)
+size = os.path.getsize("apart")
+pruned = run("prune", "apart", "-", input=subscribers)
+assert pruned == f"{printed}\n{len(leavers):,} recipients forgotten\n"
+assert os.path.getsize("apart") < size / 2
+assert run("update", "apart", "successes", "bounces") == again
+assert run("list", "apart").splitlines() == stayers
