@@ -58,6 +58,14 @@ pub fn Inherited.has(self, reading: Reading) -> Bool {
 
 // The time of the latest report that earlier versions recorded.
 pub fn Inherited.latest(self) -> Moment? {
+  claim every reading: Reading {
+    not @has(reading) or (result is some(at) and reading.is_up_to(at))
+  }
+
+  claim if result is some(at) {
+    @delivered_at == at or any bounce in @bounces { bounce.attempt.at == at }
+  }
+
   later_of(@delivered_at, @bounces.map(bounce => bounce.attempt.at).max())
 }
 

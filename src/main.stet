@@ -73,6 +73,24 @@ claim before report.print_releases(printed, printed_time) {
   last Roster.release(_, _, at) returned moved and printed == moved and printed_time == at
 }
 
+// A prune starts from the states that were read, and keeps just the subscribers that were read.
+// There's at least one of those.
+claim before Roster.prune(recipients, subscribed) {
+  last file_changes.snapshot returned as_read
+    and last Roster.decode(source) returned decoded
+    and as_read.bytes is some(saved)
+    and source == saved
+    and identical(recipients, decoded)
+    and last subscribers.parse returned parsed
+    and not parsed.is_empty()
+    and (every subscriber in parsed { subscribed.has(subscriber.address) })
+    and (every address in subscribed { parsed.any(subscriber => subscriber.address == address) })
+}
+
+claim before report.print_forgotten(printed) {
+  last Roster.prune returned forgotten and printed == forgotten
+}
+
 // Who is due is decided on the subscribers and states that were read, as it was asked.
 claim before mailing.plan(everyone, recipients, at, window) {
   last subscribers.parse returned parsed
@@ -190,6 +208,8 @@ fn print_release_report(moved: [(Text, State)], at: Moment) {
 }
 
 fn print_prune_report(forgotten: [(Text, State)]) {
+  claim if succeeds { report.print_forgotten returned _ }
+
   report.print_forgotten(forgotten) catch e {
     fail Failure.write_failed("the report is incomplete, so nothing was saved: {e.unquoted()}")
   }
@@ -289,6 +309,8 @@ fn release(states: cli.File, names: [Text], asked_time: Moment?) -> u8 {
 }
 
 fn prune(states: cli.File, file: cli.FileOrDash) -> u8 {
+  claim if succeeds { save_states returned _ }
+
   // The states are read last, since the subscribers may be slow to come down a pipe.
   everyone = read_subscribers(file)
   if everyone.is_empty() {

@@ -100,6 +100,12 @@ fn forgotten_total(count: Int) -> Text {
 }
 
 pub fn print_forgotten(forgotten: [(Text, State)]) {
+  claim if succeeds {
+    io.printed()
+      == forgotten.flat_map(entry => forgotten_line(entry.0, entry.1).bytes)
+        + forgotten_total(forgotten.size).bytes
+  }
+
   io.with_stdout(add => {
     for (address, state) in forgotten { add(forgotten_line(address, state)) }
     add(forgotten_total(forgotten.size))

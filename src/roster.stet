@@ -1,6 +1,8 @@
 // Every recipient that a report has named, unless they've been forgotten since.
 import json { Json }
-import ./history { Change, Event, History, has_nothing_after, is_just_released, is_update }
+import ./history {
+  Change, Event, History, accounts_for, has_nothing_after, is_just_released, is_update,
+}
 import ./inherited { Inherited, Reading, later_of, was_counted }
 import ./ladder { State, Window }
 
@@ -85,7 +87,10 @@ spec fn is_inherited(inherited: Map<Text, Inherited>, address: Text, reading: Re
 }
 
 spec fn Roster.is_forgotten(self, address: Text, reading: Reading) -> Bool {
-  @forgotten_up_to.get(address) is some(at) and reading.is_up_to(at)
+  at = @forgotten_up_to.get(address) else return false
+  (today, former) = (reading.event.attempt, reading.former)
+  today.at <= at
+    or (former.at <= at and today.outcome != :delivered and former.outcome != :delivered)
 }
 
 spec fn Roster.passes_over(self, address: Text, reading: Reading) -> Bool {
@@ -274,16 +279,93 @@ pub fn Roster.release(edit self, addresses: [Text], at: Moment) -> List<(Text, S
   moved
 }
 
+// Whether this report has counted already, or has been set aside for any reason.
+spec fn Roster.has_settled(self, address: Text, reading: Reading) -> Bool {
+  @passes_over(address, reading)
+    or (@recipients.get(address) is some(history)
+      and (accounts_for(history.steps, reading.event)
+        or (history.released_at is some(at) and reading.event.attempt.at <= at)))
+}
+
+// Whether the states have a report or a release on this address at just this time.
+spec fn Roster.has_time(self, address: Text, at: Moment) -> Bool {
+  @forgotten_up_to.get(address) == at
+    or (@recipients.get(address) is some(history)
+      and (history.released_at == at or history.steps.last()?.event.attempt.at == at))
+    or (@inherited.get(address) is some(known)
+      and (known.delivered_at == at or any bounce in known.bounces { bounce.attempt.at == at }))
+}
+
+// Whether `up_to` is late enough that nothing counts again, and no later than it has to be.
+spec fn Roster.is_cutoff(self, address: Text, up_to: Moment?) -> Bool {
+  (if up_to is some(at) { @has_time(address, at) }) and every reading: Reading {
+    not @has_settled(address, reading) or (up_to is some(at) and reading.is_up_to(at))
+  }
+}
+
 // The time of the latest report or release that has been recorded on this address.
 fn Roster.latest(self, address: Text) -> Moment? {
+  claim @is_cutoff(address, result)
+
   recorded = later_of(@recipients.get(address)?.latest(), @inherited.get(address)?.latest())
   later_of(recorded, @forgotten_up_to.get(address))
 }
 
 // Forgets everyone who isn't subscribed. Returns them and their states, in order of address.
 pub fn Roster.prune(edit self, subscribed: Set<Text>) -> List<(Text, State)> {
+  // A subscriber's history stays as it was, and so does which of their reports will count.
+  claim every address in subscribed {
+    @recipients.get(address) == (old @recipients).get(address)
+      and identical(@inherited.get(address), (old @inherited).get(address))
+      and @forgotten_up_to.get(address) == (old @forgotten_up_to).get(address)
+  }
+
+  // Nobody else has a history or a report left.
+  claim every address: Text {
+    subscribed.has(address) or not (@recipients.has(address) or @inherited.has(address))
+  }
+
+  // Each address that's lost is returned once, with the state that it had, and no other is.
+  claim every address, _ in old @recipients {
+    @recipients.has(address) or result.any(entry => entry.0 == address)
+  }
+
+  claim every entry in result {
+    not @recipients.has(entry.0) and (old @recipients).get(entry.0)?.state() == entry.1
+  }
+
+  claim every i in 1..result.size { result[i - 1].0 < result[i].0 }
+
+  // No report on them counts twice, or in spite of a release. No later one is set aside.
+  claim every address: Text {
+    if (old @recipients).has(address) and not subscribed.has(address) {
+      (old self).is_cutoff(address, @forgotten_up_to.get(address))
+    } else {
+      @forgotten_up_to.get(address) == (old @forgotten_up_to).get(address)
+    }
+  }
+
   var leavers = List<(Text, State)>()
   for address, recipient in @recipients {
+    invariant every other: Text {
+      if @recipients.has(other) and not subscribed.has(other) and not _rest.has(other) {
+        (old self).is_cutoff(other, @forgotten_up_to.get(other))
+          and leavers.any(entry => entry.0 == other)
+      } else {
+        @forgotten_up_to.get(other) == (old @forgotten_up_to).get(other)
+      }
+    }
+
+    invariant every entry in leavers {
+      not subscribed.has(entry.0)
+        and not _rest.has(entry.0)
+        and @recipients.get(entry.0)?.state() == entry.1
+    }
+
+    invariant every i in 0..leavers.size {
+      every j in 0..i { leavers[i].0 != leavers[j].0 }
+    }
+
     if subscribed.has(address) { continue }
     leavers.push((address, recipient.state()))
     if @latest(address) is some(at) { @forgotten_up_to[address] = at }
