@@ -189,6 +189,7 @@ pub fn History.record(edit self, events: [Event], window: Window) -> Change? {
   prove every step in (old self).steps { has_step(path, step.event) }
   prove every event in unseen { has_step(path, event) }
   prove every event in fresh { accounts_for(path, event) } by {
+    // A report was either accounted for already, or is one of the unseen ones.
     cases accounts_for((old self).steps, event)
   }
 
