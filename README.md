@@ -56,7 +56,7 @@ days unless you set it. Name the mailboxes in any order, and feed the same ones 
 |-|-|
 | 0 | Done. Mail that isn't a delivery report is listed as skipped. |
 | 1 | Done and saved, but some reports couldn't be used, or may hide a message. They're listed as skipped. |
-| 2 | The command line is wrong, a mailbox, the subscribers or the states can't be read, or a release is refused. Nothing was saved. |
+| 2 | The command line is wrong, a mailbox, the subscribers or the states can't be read, or a release or a prune is refused. Nothing was saved. |
 | 3 | The output or the states couldn't be written, or another run saved first. Run it again. |
 | 141 | The output's reader went away, as after `\| head`. Nothing was saved. |
 
@@ -111,6 +111,21 @@ unless you set it, and the states keep it as `released_by_hand_at`.
 Nobody is released if the time is over 24 hours ahead of the clock, or if any of the addresses isn't
 in the states, or has a report or release recorded later than that time.
 
+### Forgetting addresses that have left
+    $ echo ann@example.com | tmp/main prune tmp/states.json -
+    bob@example.com: forgotten, was active
+
+    1 recipient forgotten
+
+This forgets every address in the states that isn't a subscriber, whatever its state, and removes
+its reports from them. The subscribers are a file or `-`, and are read just as `due` reads them.
+Nobody is forgotten if the states are missing, if a line is bad, or if there are no subscribers.
+
+A forgotten address is unknown again, so `list` leaves it out, `due` prints it if it subscribes
+again, and `release` refuses it. A new report brings it back, starting from active with a count of
+zero. You can go on feeding the same mailboxes: the states keep the address and the time of its
+latest report or release, under `forgotten_up_to`, and only a report that's dated after that is new.
+
 ### If a message may be hidden
     skipped bounces.mbox #2 <b2@lists.example>: another message may be hidden after its end
 
@@ -144,7 +159,9 @@ address. To have those messages judged anew, feed the mailboxes to a new file of
   default window, the first one does. If it comes too late for that, the waits soon outgrow the
   window, and a dead address stays suspended and is probed every 160 days.
 - `due` doesn't know what you've sent, so a subscriber stays due until `update` records a bounce.
-- A new file of states has none of your releases, so old bounces count there again.
+- A new file of states has none of your releases or prunes, so old bounces count there again.
+- `prune` doesn't erase an address from the file, only its reports. It can't tell an export that's
+  cut short from a whole one, and feeding the mailboxes again doesn't undo it.
 - The window isn't saved, so give it on every run. Mending a wrong one (`1m` is a minute) takes a
   new file of states.
 - "relayed" and "expanded" are deliveries, since many live addresses get no other. So a dead address
@@ -163,7 +180,8 @@ finish, so they don't rule out a panic. src/history_promises.stet states the mai
 **Proved of each run of `update`,** whatever windows the earlier runs used:
 - The run is on the mail and the states that were read, with the window that was asked for. Each
   recipient gets their own reports, less any that an earlier version counted or that are dated up to
-  their release, and nobody else changes or is reported.
+  their release or to what was forgotten, and nobody else changes or is reported. An unknown address
+  with no other report stays unknown.
 - Each report becomes a step, unless it's a copy of one or is older than the latest delivery. No
   step is made up, and none is dropped unless it's older than that delivery. Steps are in time
   order, and feeding the same reports again changes nothing.
@@ -180,7 +198,7 @@ finish, so they don't rule out a panic. src/history_promises.stet states the mai
   that has succeeded, they're the ones that the run led to, and only that save writes a file.
 
 **Proved of any number of runs** that start with no states and all use the same window, with any
-releases between them:
+releases between them but no prune:
 - The order of the reports, how they're split into runs, and copies of them make no difference to
   anyone's state or count, given the same latest release.
 - An address with 3 hard bounces within the window, and no release and nothing but hard bounces
@@ -209,6 +227,16 @@ These take it that each run reads back the states that the one before saved, whi
   states are saved, and those are the ones that the release led to.
 - From then on, no report that's dated up to the release is a step, and feeding only such reports
   changes nothing. A run never changes the time of a release, and a release never moves it back.
+
+**Proved of `prune`,** once the subscribers' addresses have been read from their lines:
+- It starts from the states and subscribers that were read, and never runs with no subscribers.
+- A subscriber's history stays as it was, and with it their state, count and wait. Nobody is added.
+- Only subscribers are left, and the states have no report on anyone else.
+- It prints a line for each address that's lost, once, in order and with the state that it had, and
+  for no other. That's before the states are saved, and those are the ones that the prune led to.
+- The time that's kept for a forgotten address is one that was recorded for it. It covers every
+  report that had counted, even for an earlier version, or that a delivery, a release or an earlier
+  prune had set aside. No run counts those again, and only another prune changes that time.
 
 **Proved of reading a report:**
 - "failed" is soft just with a status of class 4 or a refusal's code, and hard just with any other
@@ -248,4 +276,5 @@ checked.
 
 A run holds all the states in memory. 1.2 million reports on 200,000 recipients took 12 s and 1 GB.
 On those states, `due` took 2 s for 800,000 lines, and `release` took 2 s for 20,000 addresses.
+`prune` took 2 s to forget half of them. A forgotten address takes about 50 bytes in the file.
 States from the first versions grow once, by about half, to remember what those counted.
