@@ -173,17 +173,24 @@ address. To have those messages judged anew, feed the mailboxes to a new file of
   empty line inside it, it can count twice.
 
 ## What's proved, and what's tested
-The proofs start from each recipient's outcome and time, once those have been found in a message,
-and end at the moves and states that are handed over to be worded and saved. They're about runs that
-finish, so they don't rule out a panic. src/history_promises.stet states the main ones.
+The proofs cover what's decided, once the reports and the subscribers' addresses have been read.
+src/history_promises.stet states the main ones. They all have these gaps:
+- Finding the reports and addresses in the input, and wording the output, are only tested.
+- That a run reads back just the states that the one before saved is only tested. Every promise
+  about a later run relies on it, including that a release lasts and that forgotten reports don't
+  count again.
+- They're about runs that succeed, so they don't rule out a panic, or an error on good input.
+
+Below, a *step* is one recorded report on one recipient, with the state that it led to. A *move* is
+a step that changed the state.
 
 **Proved of each run of `update`,** whatever windows the earlier runs used:
 - The run is on the mail and the states that were read, with the window that was asked for. Each
-  recipient gets their own reports, less any that an earlier version counted or that are dated up to
-  their release or to what was forgotten, and nobody else changes or is reported. An unknown address
-  with no other report stays unknown.
-- Each report becomes a step, unless it's a copy of one or is older than the latest delivery. No
-  step is made up, and none is dropped unless it's older than that delivery. Steps are in time
+  recipient gets their own reports, and nobody else changes or is reported.
+- A report is passed over if an earlier version counted it, or if it's dated no later than the
+  address's release or the time that a prune kept for it. Such a report adds no address.
+- Every other report becomes a step, unless it's a copy of one or is older than the latest delivery.
+  No step is made up, and none is dropped unless it's older than that delivery. Steps are in time
   order, and feeding the same reports again changes nothing.
 - The steps before a recipient's first new report stay as they were. Each step from there on leads
   to just the state that the table above gives, for this run's window. So it goes at most one state
@@ -191,11 +198,13 @@ finish, so they don't rule out a panic. src/history_promises.stet states the mai
 - If a recipient has a new report, their count is then the one described above.
 - If a recipient's latest report is a delivery in this run's mail, they end up active with a count
   of zero.
-- Each of those steps that changes the state is reported as a move, in order, and no other is. A
-  move cites just the reports of the run of bounces, or the delivery, that caused it. Anyone who
-  ends up in another state is reported, with a move or with the reports that came late.
-- Every reported recipient and every skipped message is printed. The states are only saved after
-  that has succeeded, they're the ones that the run led to, and only that save writes a file.
+- Every move from a recipient's first new report on is reported, in order, and no other is. A move
+  cites just the bounces, or the delivery, that caused it. Anyone who ends up in another state is
+  reported, with a move or with the reports that came late.
+- Every reported recipient is printed, and so is every message that was marked as skipped. That each
+  message in a mailbox is either used or marked isn't proved.
+- The states are only saved once the printing has succeeded, they're the ones that the run led to,
+  and only that save writes a file.
 
 **Proved of any number of runs** that start with no states and all use the same window, with any
 releases between them but no prune:
@@ -206,9 +215,7 @@ releases between them but no prune:
 - Nobody is suspended without 3 different hard bounces within the window, with no soft bounce among
   them and no delivery or release since the first. Quarantine takes 4.
 
-These take it that each run reads back the states that the one before saved, which is only tested.
-
-**Proved of `due`,** once the subscribers' addresses have been read from their lines:
+**Proved of `due`:**
 - It goes by the states and subscribers that were read, and by the window and any time that were
   asked for. It writes no file.
 - Every subscriber is either due or held, never both, and both lists are in the subscribers' order.
@@ -228,15 +235,16 @@ These take it that each run reads back the states that the one before saved, whi
 - From then on, no report that's dated up to the release is a step, and feeding only such reports
   changes nothing. A run never changes the time of a release, and a release never moves it back.
 
-**Proved of `prune`,** once the subscribers' addresses have been read from their lines:
+**Proved of `prune`:**
 - It starts from the states and subscribers that were read, and never runs with no subscribers.
-- A subscriber's history stays as it was, and with it their state, count and wait. Nobody is added.
-- Only subscribers are left, and the states have no report on anyone else.
+- A subscriber's steps, state, count and wait stay as they were. Nobody is added.
+- Only subscribers are left with a state or any reports. A forgotten address keeps one time.
 - It prints a line for each address that's lost, once, in order and with the state that it had, and
   for no other. That's before the states are saved, and those are the ones that the prune led to.
-- The time that's kept for a forgotten address is one that was recorded for it. It covers every
-  report that had counted, even for an earlier version, or that a delivery, a release or an earlier
-  prune had set aside. No run counts those again, and only another prune changes that time.
+- No report on a forgotten address counts later if it had already counted, even for an earlier
+  version, or if a delivery, a release or an earlier prune had set it aside.
+- The time that's kept for a forgotten address is that of one of its reports or releases. Only
+  another prune changes it.
 
 **Proved of reading a report:**
 - "failed" is soft just with a status of class 4 or a refusal's code, and hard just with any other
@@ -244,13 +252,13 @@ These take it that each run reads back the states that the one before saved, whi
   none, gives a delivery. Finding the action and status to look up is only tested, and so is finding
   a code in the Diagnostic-Code.
 - No new bounce that's cited with 5.2.2, 5.2.3, 5.3.4 or 5.7.x is hard.
-- What's found in a message is filed under its own address, and a message in which nothing is found
-  names nobody to the run. That nothing is found in a message of warnings is only tested.
+- Each outcome that's found in a message goes to the address that it was found for. A message with
+  no outcomes adds no address. That a message of warnings has no outcomes is only tested.
 
-**Proved of states from an earlier version:** opening them leaves every history as it was. If
-they're from the first versions, a report is passed over just if it's a bounce that those histories
-had, or that's no later than their delivery, as that version judged it. Working out how it judged a
-message is only tested.
+**Proved of states from an earlier version:** upgrading them leaves everyone's steps, state and
+count as they were. A report is taken as counted by the first versions just if it's a bounce that
+they had recorded, or one that's no later than the delivery that they had. That goes by how they
+judged the message, and working that out is only tested.
 
 **Checked each time the states are read:** steps are in order and none is repeated, a delivery leads
 to active, a bounce goes at most one state up and a soft one not past backoff. The count is at most
@@ -259,15 +267,15 @@ later than the release. A file that breaks these is refused. Windows aren't save
 checked.
 
 **Only tested:**
-- Splitting a mailbox into messages and numbering them, noticing one that's hidden after a report,
-  and finding the recipient, action, status, time and Message-ID in each. That includes folded
-  fields, comments, a Diagnostic-Code of several lines, an attached returned message and reports
-  that are cut short. The reports in samples/ are hand-written in the shapes that five servers use,
-  and weren't captured from real ones.
+- Splitting a mailbox into messages, numbering them, telling reports from other mail, noticing a
+  message that's hidden after a report, and finding the recipient, action, status, time and
+  Message-ID in each. That includes folded fields, comments, a Diagnostic-Code of several lines, an
+  attached returned message and reports that are cut short. The reports in samples/ are hand-written
+  in the shapes that five servers use, and weren't captured from real ones.
 - Finding the address in a line of subscribers or an argument of `release`, refusing other lines,
   and keeping the first line of a repeated address.
 - The wording of `update`'s report, which is compared in full with a simple model's, and of what the
-  other commands print.
+  other commands print. Nothing is proved of `list`.
 - The command line, the default window and the exit codes. That includes reading every mailbox
   that's named, saving the states to the file that they were read from, refusing missing states,
   that `due` goes by the clock if it's given no time, and that `release` accepts any time up to 24
