@@ -1249,3 +1249,30 @@ test "old states can be pruned, and nobody's old reports count again" with scena
     expect run_command("list states").stdout == "bob@x\tretry\t1\n"
   })
 }
+
+test "a full mailbox or a policy behind 5.0.0 stops at backoff" with scenarios {
+  (diagnostic, code) = each(
+    ("smtp; 452-4.2.2 Over quota", "4.2.2"),
+    ("smtp;\n\n 552 5.2.2 Full", "5.2.2"),
+    ("smtp;\n \n 552 5.2.2 Full", "5.2.2"),
+    ("smtp; 550\n\n 5.7.1 Blocked", "5.7.1"),
+    ("smtp; 550\n \n 5.7.1 Blocked", "5.7.1"),
+  )
+  status = "5.0.0\nDiagnostic-Code: {diagnostic}"
+  with_tool(() => {
+    write_file("in", List.filled_by(4, i => mail("m{i + 1}", i + 2, "ann@x", status)).join(""))
+    expect run_command("update states in") == CommandResult {
+      stdout: """
+        ann@x: active -> backoff, count 0
+          active -> retry: a soft bounce
+            2001-03-02T09:00:00Z soft bounce {code}, in #1 <m1@mx>
+          retry -> backoff: 2 bounces in a row within the window
+            2001-03-02T09:00:00Z soft bounce {code}, in #1 <m1@mx>
+            2001-03-03T09:00:00Z soft bounce {code}, in #2 <m2@mx>
+
+        4 messages read, 1 recipient moved
+
+        """,
+    }
+  })
+}
