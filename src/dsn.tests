@@ -582,3 +582,46 @@ test "a warning that stands for a soft bounce doesn't change whether its report 
   expect summary(report_saying([(20, :timed_out), (2, :delayed)])) == "in_the_future"
   expect summary(report_saying([(2, :blocked), (20, :delayed)])) == "in_the_future"
 }
+
+// What may stand for a space in a Diagnostic-Code.
+table Break     | text: Str {
+  space         | " "
+  fold          | "\n\t"
+  unindented    | "\n"
+  empty_line    | "\n\n "
+  spaces        | "\n \n "
+  several_lines | " \n\t\n\n\n"
+}
+
+table ReplyCode | text: Str | finding: Str {
+  over_quota    | "4.2.2"   | "soft 4.2.2"
+  temporary     | "4.0.0"   | "soft 4.0.0"
+  rate_limited  | "4.7.28"  | "soft 4.7.28"
+  full          | "5.2.2"   | "soft 5.2.2"
+  blocked       | "5.7.1"   | "soft 5.7.1"
+  unknown_user  | "5.1.1"   | "hard 5.0.0"
+  success       | "2.0.0"   | "hard 5.0.0"
+  garbled       | "4.2"     | "hard 5.0.0"
+  too_long      | "44.2.2"  | "hard 5.0.0"
+  missing       | "Mailbox" | "hard 5.0.0"
+}
+
+test "5.0.0 is judged by its reply's code, wherever that is and however its lines are broken" (
+  breaks: [Break; 4],
+  code: ReplyCode,
+  place: u8,
+  has_cr: Bool,
+) {
+  b = breaks.map(gap => gap.text)
+  var fields: List<Text> = [
+    "Final-Recipient: ann@x",
+    "Action: failed",
+    "Status: 5.0.0",
+    last_attempt,
+  ]
+  diagnostic = "Diagnostic-Code:{b[0]}smtp;{b[1]}550{b[2]}{code.text}{b[3]}full, see 4.2.2"
+  fields.insert(1 + Int(place) % 4, diagnostic)
+  message = report_of([fields.join("\n"), "Final-Recipient: bob@x\nAction: failed\nStatus: 5.0.0"])
+  expect summary(message.replace("\n", if has_cr { "\r\n" } else { "\n" }))
+    == "ann@x {code.finding} 2026-03-01T07:00:00Z\nbob@x hard 5.0.0 2026-03-02T09:00:00Z"
+}
