@@ -1,12 +1,5 @@
 # Notes
 
-## Open question
-- May the states keep a forgotten address and one time? If they kept nothing, feeding the same
-  mailbox again would count its reports twice and quarantine it again, even after a release, against
-  rules 5 and 11. So they keep the time of its latest report or release, and only a report that's
-  dated after that is new and brings it back. One that comes late and is dated no later is passed
-  over too, just as it would have been forgotten had it come in order.
-
 ## Rules that must always hold
 1. Nobody is suspended or quarantined except by consecutive hard bounces that all fall within the
    window, and an address that keeps bouncing like that does get there.
@@ -94,6 +87,9 @@
   case, and names every one that it refuses. With no `--at`, the time is the present whole second.
 - A release may have the same time as the latest report or release. One that's dated ahead takes
   effect at once, and no bounce counts until after its time.
+- The states keep a forgotten address and the time of its latest report or release. A report that
+  comes late and is dated no later is passed over, as it would have been forgotten had it come in
+  order.
 - A bounce on a forgotten address is also passed over if the first versions would have dated it no
   later than the time that's kept. That time outlasts the address's return, and never moves back.
 - An address in the states that no line of subscribers could spell is forgotten like any other.
