@@ -12,7 +12,7 @@
 7. A failed or interrupted run never damages or loses the saved states.
 8. New messages that hold only delay warnings never change where anyone ends up.
 9. A new bounce for a full mailbox, a message that's too large or a policy never takes anyone past
-   backoff.
+   backoff, if its Status says so, or its Diagnostic-Code's code does behind 5.0.0.
 10. Every subscriber is either due or held, never both. A quarantined one is never due, and an
     active or unknown one always is.
 11. Once I've released an address, no report dated up to that release ever counts against it,
@@ -27,8 +27,9 @@
   adds no address. Its message counts as read, and is skipped for the same faults as any other.
 - "failed" is soft with 4.x.x, 5.2.2, 5.2.3, 5.3.4 or 5.7.x, and hard with any other 5.x.x.
 - With the Status 5.0.0 alone, a Diagnostic-Code that begins with `smtp;`, a three-digit reply, a
-  space or hyphen and one of those soft 5.x.x codes makes the bounce soft, and it's cited with that
-  code. `smtp;` may be in any case, with or without spaces after it, and a fold is one space.
+  space or hyphen and one of those soft codes makes the bounce soft, and it's cited with that code.
+  `smtp;` may be in any case, with or without spaces after it. A fold is one space, and empty lines
+  and lines of spaces change nothing.
 - What an earlier version recorded stays as it was recorded, even a warning or a hard 5.7.1, and
   feeding those messages again changes nothing. A bounce is passed over if that version would have
   found it in its states, or no later than their delivery, judging it as it did then.

@@ -15,8 +15,9 @@ tells you whom to send to.
 
 A bounce is soft if it failed with a 4.x.x status, or if the post was refused: 5.2.2 (mailbox full),
 5.2.3 or 5.3.4 (message too large), or any 5.7.x (policy). It's hard with any other 5.x.x. If
-the status is just 5.0.0 and the Diagnostic-Code begins with a refusal's code, as in
-`smtp; 550-5.7.1 Blocked`, the bounce is soft and is cited with that code.
+the status is just 5.0.0 and the Diagnostic-Code begins with any of those soft codes, as in
+`smtp; 550-5.7.1 Blocked` or `smtp; 452 4.2.2 Over quota`, the bounce is soft and is cited with that
+code.
 
 A delay warning isn't a bounce, and changes nothing. The count is the number of hard bounces in a
 row, within the window of the latest.
@@ -151,6 +152,8 @@ address. To have those messages judged anew, feed the mailboxes to a new file of
 
 ## Limits
 - Reports aren't authenticated, so anyone who can put mail in these mailboxes can move a recipient.
+- A full mailbox or a policy is only known by its code, and can be quarantined without one. A reply
+  like `552 Mailbox full` stays hard, and the Diagnostic-Code matters only with the status 5.0.0.
 - Soft bounces alone can put a live address in backoff, and one between hard bounces keeps a dead
   address there.
 - The default window suspends nobody on a monthly list, and a suspended address is only quarantined

@@ -122,8 +122,8 @@ fn status_in(fields: mime.Headers) -> Text {
 
 const in_a_word = ascii_set_where(c => c.is_digit() or c.is_letter() or c == '.')
 
-// The refusal's code in a Diagnostic-Code that begins like "smtp; 550-5.7.1 Blocked".
-fn diagnosed_refusal(fields: mime.Headers) -> Text? {
+// The code in a Diagnostic-Code that begins like "smtp; 550-5.7.1 Blocked", if it's a soft one.
+fn diagnosed_soft_code(fields: mime.Headers) -> Text? {
   field =
     try fields.fields().first_where(field => field.name.equals_no_case_ascii("diagnostic-code"))
   value = field.value.trim().split('\n').map(line => line.trim()).join(" ")  // A fold is one space.
@@ -132,32 +132,32 @@ fn diagnosed_refusal(fields: mime.Headers) -> Text? {
   if not kind.equals_no_case_ascii("smtp") or reply.size < 4 { return none }
   if reply[..3].parse_digits(10) is none or reply[3] is not ' ' | '-' { return none }
   code = (try reply[4..reply.skip(4, in_a_word)].utf8()).trim_suffix(".")
-  if is_code(code) and is_refusal(code) { code } else { none }
+  if is_code(code) and (is_refusal(code) or code.starts_with("4")) { code } else { none }
 }
 
 // Some servers give 5.0.0 for every failure, and leave the reason to the Diagnostic-Code.
-fn explained(status: Str, refusal: Text?) -> Text {
-  if status == "5.0.0" and refusal is some(code) { code } else { status }
+fn explained(status: Str, soft_code: Text?) -> Text {
+  if status == "5.0.0" and soft_code is some(code) { code } else { status }
 }
 
 // Earlier versions went by the class alone, and took a warning for a soft bounce. That's how their
 // states have a report, so it's how to tell whether they've counted it.
 type Rules = current | former
 
-fn Rules.judge(self, action: Str, status: Str, refusal: Text?) -> Verdict? {
-  if self == :current { return verdict_of(action, explained(status, refusal)) }
+fn Rules.judge(self, action: Str, status: Str, soft_code: Text?) -> Verdict? {
+  if self == :current { return verdict_of(action, explained(status, soft_code)) }
   verdict = try verdict_by_class(action, status.bytes.first())
   if verdict == :warning { :soft } else { verdict }
 }
 
 // A status that's garbled or repeated can't decide the outcome, but it can still contradict it.
-fn verdict_in(fields: mime.Headers, refusal: Text?, rules: Rules) -> Verdict? {
+fn verdict_in(fields: mime.Headers, soft_code: Text?, rules: Rules) -> Verdict? {
   action = first_word(fields.get("action") else [])
-  verdict = try rules.judge(action, status_in(fields), refusal)
+  verdict = try rules.judge(action, status_in(fields), soft_code)
   for value in fields.get_all("status") {
     status = first_word(value)
     class = status.bytes.first() else continue
-    if class.is_digit() and rules.judge(action, status, refusal) != verdict { return none }
+    if class.is_digit() and rules.judge(action, status, soft_code) != verdict { return none }
   }
 
   verdict
@@ -248,10 +248,10 @@ fn read_recipient(fields: mime.Headers, report_time: Moment?, rules: Rules) -> E
   if once_for_each_recipient.any(name => fields.get_all(name).size > 1) { fail Problem.damaged }
 
   address = recipient_in(fields) else fail Problem.no_address
-  refusal = diagnosed_refusal(fields)
-  verdict = verdict_in(fields, refusal, rules) else fail Problem.no_outcome
+  soft_code = diagnosed_soft_code(fields)
+  verdict = verdict_in(fields, soft_code, rules) else fail Problem.no_outcome
   at = time_in(fields, "last-attempt-date") else report_time else fail Problem.no_time
-  Entry { address, at, verdict, status: explained(status_in(fields), refusal) }
+  Entry { address, at, verdict, status: explained(status_in(fields), soft_code) }
 }
 
 fn Entry.attempt(self) -> Attempt? { Attempt { at: @at, outcome: try @verdict.outcome } }

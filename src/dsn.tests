@@ -502,7 +502,8 @@ test "5.0.0 is hard with any other Diagnostic-Code" {
   diagnostic = each(
     "smtp; 550 5.1.1 No such user, see section 5.7.1",
     "smtp; 550 Blocked 5.7.1",
-    "smtp; 452 4.2.2 Over quota",
+    "smtp; 452 Over quota",
+    "smtp; 552 Mailbox full",
     "smtp; 552 5.2.20",
     "smtp; 550 5.7.1.9 is listed",
     "smtp; 550 5.7.1x",
@@ -525,6 +526,7 @@ test "5.0.0 is hard with any other Diagnostic-Code" {
 
 test "the Diagnostic-Code matters for no other status" {
   expect diagnosed("5.1.1", "smtp; 550 5.7.1 Blocked") == "ann@x hard 5.1.1"
+  expect diagnosed("5.1.1", "smtp; 452 4.2.2 Over quota") == "ann@x hard 5.1.1"
   expect diagnosed("5.0.1", "smtp; 550 5.7.1 Blocked") == "ann@x hard 5.0.1"
   expect diagnosed("4.0.0", "smtp; 550 5.7.1 Blocked") == "ann@x soft 4.0.0"
   expect diagnosed("5.7.1", "smtp; 550 5.1.1 No such user") == "ann@x soft 5.7.1"

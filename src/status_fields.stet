@@ -11,6 +11,26 @@ fn begins_a_field(line: [u8]) -> Bool {
   not name.is_empty() and name.all(byte => byte is '!'..='~')
 }
 
+fn begins(line: [u8], name: Str) -> Bool {
+  line.cut(':') is (before, some(_)) and before.trim_end().equals_no_case_ascii(name)
+}
+
+// Moves each Diagnostic-Code's blank lines to its end, so that none cuts off the rest of the reply.
+fn with_whole_replies(lines: [[u8]]) -> List<[u8]> {
+  var arranged = List<[u8]>(), blanks = List<[u8]>(), is_in_reply = false
+  for line in lines {
+    if begins_a_field(line) {
+      arranged.extend(blanks)
+      blanks.clear()
+      is_in_reply = begins(line, "diagnostic-code")
+    }
+
+    if is_in_reply and line.trim().is_empty() { blanks.push(line) } else { arranged.push(line) }
+  }
+
+  arranged
+}
+
 // A line that doesn't begin a field continues the one above it, or is dropped if there's none.
 fn parse_paragraph(lines: [[u8]]) -> Headers {
   var folded = List<u8>()
@@ -39,7 +59,8 @@ fn carries_on(above: Headers, below: Headers, follows_a_fold: Bool) -> Bool {
 // The first group has the report's own fields. Others are left out if they have none that we read.
 pub fn groups(body: [u8]) -> List<Headers> {
   var found = List<Headers>()
-  for section in body.split('\n').list().split_where(line => line is [] | ['\r']) {
+  for section in with_whole_replies(body.split('\n').list())
+      .split_where(line => line is [] | ['\r']) {
     // A line of spaces may be a fold, or may be meant as an empty line.
     for index, lines in section.split_where(line => line.trim().is_empty()) {
       fields = parse_paragraph(lines)
