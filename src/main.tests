@@ -1276,3 +1276,34 @@ test "a full mailbox or a policy behind 5.0.0 stops at backoff" with scenarios {
     }
   })
 }
+
+// States as the version that added `prune` saved them.
+fn states_of_version_4(recipients: [(Text, List<Text>, Int)]) -> Text {
+  fields = old_states(recipients).replace("}}\n", "}")[1..]
+  `{"stet_version":4,` + fields + `,"inherited":{},"forgotten_up_to":{}}` + "\n"
+}
+
+const over_quota = "5.0.0\nDiagnostic-Code: smtp; 452-4.2.2 Over quota"
+
+test "a full mailbox that was recorded as a hard bounce doesn't count again as a soft one"
+    with scenarios {
+  status = each(over_quota, "5.0.0\nDiagnostic-Code: smtp;\n{each("", " ")}\n 552 5.2.2 Full")
+  steps = [
+    old_step("m1", 2, "hard", "5.0.0", "retry"),
+    old_step("m2", 3, "hard", "5.0.0", "backoff"),
+  ]
+  with_tool(() => {
+    write_file("states", states_of_version_4([("ann@x", steps, 2)]))
+    write_file("in", mail("m1", 2, "ann@x", status) + mail("m2", 3, "ann@x", status))
+    for _ in 0..2 {
+      expect run_command("update states in")
+        == CommandResult { stdout: "2 messages read, 0 recipients moved\n" }
+      expect run_command("list states").stdout == "ann@x\tbackoff\t2\n"
+    }
+
+    // One that was never recorded does count, though it comes late.
+    write_file("late", mail("m0", 2, "ann@x", status))
+    _ = run_command("update states late")
+    expect run_command("list states").stdout == "ann@x\tbackoff\t1\n"
+  })
+}
