@@ -1307,3 +1307,74 @@ test "a full mailbox that was recorded as a hard bounce doesn't count again as a
     expect run_command("list states").stdout == "ann@x\tbackoff\t1\n"
   })
 }
+
+// A failure's status, and a plain one that says what version 4 of the states took it for.
+table Failing  | status: Str                                   | then: Str {
+  unknown_user | "5.1.1"                                       | "5.1.1"
+  blocked      | "5.7.1"                                       | "5.7.1"
+  full         | "5.0.0\nDiagnostic-Code: smtp; 552 5.2.2"     | "5.2.2"
+  over_quota   | "5.0.0\nDiagnostic-Code: smtp; 452 4.2.2"     | "5.0.0"
+  broken_reply | "5.0.0\nDiagnostic-Code: smtp; 550\n\n 5.7.1" | "5.0.0"
+  unclear      | "5.0.0\nStatus: 5.1.1\nDiagnostic-Code: smtp; 452 4.2.2" | "5.0.0"
+}
+
+// A report that names ann more than once, so that another of her failures may now stand for her.
+type OldReport { first: (Day, Failing), second: (Day, Failing), has_id: Bool }
+
+fn failure_of_ann(day: Int, status: Str) -> Text {
+  "Final-Recipient: ann@x\nLast-Attempt-Date: {day} Mar 2001\nAction: failed\nStatus: {status}\n"
+}
+
+// With `is_as_then`, it's spelled so that today's version finds what that one found.
+fn OldReport.entry(self, id: Int, is_as_then: Bool) -> Text {
+  [first, second] = [@first, @second].map(((day, failing)) => {
+    failure_of_ann(day, if is_as_then { failing.then } else { failing.status })
+  }) else panic("two were given")
+
+  id_field = if @has_id { "Message-ID: <{id}@mx>\n" } else { "" }
+  header = "{Separator.dated.line}\n{id_field}Content-Type: message/delivery-status\n"
+  "{header}\n{first}\n{second}\n"
+}
+
+type OldReports = List<OldReport> where it.size <= 3
+type Sequel = nothing | delivery(Day) | release(Day) | prune
+
+fn Sequel.run(self) {
+  match self {
+    :nothing => {}
+    :delivery(day) => {
+      write_file("delivery", mail("d", day, "ann@x", "2.0.0"))
+      _ = run_command("update states delivery")
+    }
+    :release(day) => _ = run_command("release states ann@x --at 2001-03-0{day}T09:00:00Z")
+    :prune => _ = run_command("prune states -", input: "zoe@x")
+  }
+}
+
+test "no bounce that version 4 of the states has counts again, whatever has happened since" (
+  reports: OldReports,
+  before_upgrade: Sequel,
+  after_upgrade: Sequel,
+) with scenarios {
+  var then = "", mailbox = ""
+  for id, report in reports {
+    then.add(report.entry(id, is_as_then: true))
+    mailbox.add(report.entry(id, is_as_then: false))
+  }
+
+  files = [("then", then.bytes), ("in", mailbox.bytes), ("empty", "".bytes)]
+  scenarios.run(main, autostart: false, files: files, () => {
+    _ = run_command("update states then")
+    before_upgrade.run()
+    (_, some(fields)) = (read_file("states") else panic("not saved")).cut(',') else panic("empty")
+    write_file("states", `{"stet_version":4,` + fields)
+    listing = run_command("list states").stdout
+    expect run_command("update states empty").exit_code == 0
+    expect run_command("list states").stdout == listing
+
+    after_upgrade.run()
+    saved = read_file("states")
+    expect run_command("update states in").stdout.ends_with(" 0 recipients moved\n")
+    expect read_file("states") == saved
+  })
+}
