@@ -30,9 +30,9 @@
   space or hyphen and one of those soft codes makes the bounce soft, and it's cited with that code.
   `smtp;` may be in any case, with or without spaces after it. A fold is one space, and empty lines
   and lines of spaces change nothing.
-- What an earlier version recorded stays as it was recorded, even a warning or a hard 5.7.1, and
-  feeding those messages again changes nothing. A bounce is passed over if that version would have
-  found it in its states, or no later than their delivery, judging it as it did then.
+- What an earlier version recorded stays as it was recorded, even a warning, a hard 5.7.1 or a full
+  mailbox behind a hard 5.0.0. A bounce is passed over if that version would have found it in its
+  states, or no later than their delivery or release, reading it as it did then.
 - Each rung takes one more bounce, and the window is 30 days unless it's set.
 - Each report counts by itself, even if several are about one mailing.
 - A step is one message's outcome for one recipient. Steps are taken in time order. At the same
@@ -91,6 +91,6 @@
 - The states keep a forgotten address and the time of its latest report or release. A report that
   comes late and is dated no later is passed over, as it would have been forgotten had it come in
   order.
-- A bounce on a forgotten address is also passed over if the first versions would have dated it no
+- A bounce on a forgotten address is also passed over if an earlier version would have dated it no
   later than the time that's kept. That time outlasts the address's return, and never moves back.
 - An address in the states that no line of subscribers could spell is forgotten like any other.

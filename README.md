@@ -145,10 +145,12 @@ with no closing boundary.
 States from any earlier version work with every command, but once this version has saved them,
 earlier ones refuse them.
 
-The first versions took a delay warning for a soft bounce, and every 5.x.x for a hard one. Their
-states still load, what they recorded stays as it was recorded, and feeding the same messages again
-changes nothing. So a 5.7.1 that's recorded as hard can still be part of a run that suspends an
-address. To have those messages judged anew, feed the mailboxes to a new file of states.
+The first versions took a delay warning for a soft bounce, and every 5.x.x for a hard one. Later
+ones still took 5.0.0 for hard if its Diagnostic-Code had a 4.x.x code, or a blank line before the
+code. What they recorded stays as it was recorded, and feeding the same mailboxes again counts none
+of it twice. So a full mailbox that's recorded as hard can still be part of a run that suspends an
+address. Release that address, or have every message judged anew by feeding the mailboxes to a new
+file of states.
 
 ## Limits
 - Reports aren't authenticated, so anyone who can put mail in these mailboxes can move a recipient.

@@ -1,6 +1,7 @@
 // Reads a delivery status notification (RFC 3464, or RFC 6533 for international addresses).
 import zone
 import extra/mime
+import ./inherited { Former }
 import ./ladder { Attempt, Outcome }
 import ./status_fields
 
@@ -16,9 +17,9 @@ pub table Problem | message: Str {
   in_the_future   | "a recipient's outcome is dated in the future"
 }
 
-// `status` is a code such as 5.1.1, or empty if the report has none. `former` is the attempt that
-// earlier versions found for this address in the same report, or else `attempt`.
-pub data Finding { address: Text, attempt: Attempt, status: Text, former: Attempt }
+// `status` is a code such as 5.1.1, or empty if the report has none. `former` has the attempts
+// that earlier versions found for this address in the same report, or else `attempt`.
+pub data Finding { address: Text, attempt: Attempt, status: Text, former: Former }
 
 // An id is kept for every recipient in its report, so it's limited to RFC 5322's longest line.
 const max_id_bytes = 998
@@ -122,8 +123,13 @@ fn status_in(fields: mime.Headers) -> Text {
 
 const in_a_word = ascii_set_where(c => c.is_digit() or c.is_letter() or c == '.')
 
+// Earlier versions judged some reports differently. That's how their states have a report, so it's
+// how to tell whether they've counted it. The first went by the class alone, and took a warning for
+// a soft bounce. Later ones took no 4.x.x from a Diagnostic-Code.
+type Rules = current | first | later
+
 // The code in a Diagnostic-Code that begins like "smtp; 550-5.7.1 Blocked", if it's a soft one.
-fn diagnosed_soft_code(fields: mime.Headers) -> Text? {
+fn diagnosed_soft_code(fields: mime.Headers, rules: Rules) -> Text? {
   field =
     try fields.fields().first_where(field => field.name.equals_no_case_ascii("diagnostic-code"))
   value = field.value.trim().split('\n').map(line => line.trim()).join(" ")  // A fold is one space.
@@ -132,7 +138,8 @@ fn diagnosed_soft_code(fields: mime.Headers) -> Text? {
   if not kind.equals_no_case_ascii("smtp") or reply.size < 4 { return none }
   if reply[..3].parse_digits(10) is none or reply[3] is not ' ' | '-' { return none }
   code = (try reply[4..reply.skip(4, in_a_word)].utf8()).trim_suffix(".")
-  if is_code(code) and (is_refusal(code) or code.starts_with("4")) { code } else { none }
+  is_soft = is_refusal(code) or (code.starts_with("4") and rules == :current)
+  if is_code(code) and is_soft { code } else { none }
 }
 
 // Some servers give 5.0.0 for every failure, and leave the reason to the Diagnostic-Code.
@@ -140,12 +147,8 @@ fn explained(status: Str, soft_code: Text?) -> Text {
   if status == "5.0.0" and soft_code is some(code) { code } else { status }
 }
 
-// Earlier versions went by the class alone, and took a warning for a soft bounce. That's how their
-// states have a report, so it's how to tell whether they've counted it.
-type Rules = current | former
-
 fn Rules.judge(self, action: Str, status: Str, soft_code: Text?) -> Verdict? {
-  if self == :current { return verdict_of(action, explained(status, soft_code)) }
+  if self != :first { return verdict_of(action, explained(status, soft_code)) }
   verdict = try verdict_by_class(action, status.bytes.first())
   if verdict == :warning { :soft } else { verdict }
 }
@@ -236,8 +239,8 @@ fn id_in(headers: mime.Headers) -> MessageId {
 
 const once_for_each_recipient: List<Text> = ["final-recipient", "original-recipient", "action"]
 
-// What one recipient's fields say.
-data Entry { address: Text, at: Moment, verdict: Verdict, status: Text }
+// What one recipient's fields say. `is_explained` is whether the Diagnostic-Code gave the status.
+data Entry { address: Text, at: Moment, verdict: Verdict, status: Text, is_explained: Bool }
 
 fn read_recipient(fields: mime.Headers, report_time: Moment?, rules: Rules) -> Entry {
   claim if succeeds and rules == :current and is_about_the_post(result.status) {
@@ -248,10 +251,12 @@ fn read_recipient(fields: mime.Headers, report_time: Moment?, rules: Rules) -> E
   if once_for_each_recipient.any(name => fields.get_all(name).size > 1) { fail Problem.damaged }
 
   address = recipient_in(fields) else fail Problem.no_address
-  soft_code = diagnosed_soft_code(fields)
+  soft_code = diagnosed_soft_code(fields, rules)
   verdict = verdict_in(fields, soft_code, rules) else fail Problem.no_outcome
   at = time_in(fields, "last-attempt-date") else report_time else fail Problem.no_time
-  Entry { address, at, verdict, status: explained(status_in(fields), soft_code) }
+  stated = status_in(fields)
+  status = explained(stated, soft_code)
+  Entry { address, at, verdict, status, is_explained: status != stated }
 }
 
 fn Entry.attempt(self) -> Attempt? { Attempt { at: @at, outcome: try @verdict.outcome } }
@@ -297,22 +302,34 @@ fn one_for_each_address(take entries: List<Entry>) -> List<Entry> {
   entries
 }
 
-// The attempt that earlier versions found for each address, unless they read these fields alike.
-// Its time may differ from today's, since another of the address's entries may have stood for it.
-fn former_attempts(
-  groups: [mime.Headers],
-  report_time: Moment?,
-  entries: [Entry],
-) -> Map<Text, Attempt> {
-  may_differ = entries.any(entry => entry.verdict == :warning or is_refusal(entry.status))
-    or groups.any(fields => fields.get_all("status").size > 1)
-  if not may_differ { return Map() }
+fn report_time_in(message: mime.Part, groups: [mime.Headers]) -> Moment? {
+  time_in(message.headers, "date") else time_in(try groups.first(), "arrival-date")
+}
 
-  former =
-    groups.filter_map(fields => read_recipient(fields, report_time, :former) catch _ { none })
+fn Rules.attempts(self, message: mime.Part, groups: [mime.Headers]) -> Map<Text, Attempt> {
+  report_time = report_time_in(message, groups)
+  entries = groups.filter_map(fields => read_recipient(fields, report_time, self) catch _ { none })
   Map.of_pairs(
-    one_for_each_address(former).filter_map(entry => (entry.address, try entry.attempt()))
+    one_for_each_address(entries).filter_map(entry => (entry.address, try entry.attempt()))
   )
+}
+
+// The attempt that the first and the later versions found for each address, unless they read this
+// report as it's read today. Its time may differ too, since another of the address's entries may
+// have stood for it.
+fn former_attempts(
+  message: mime.Part,
+  groups: [mime.Headers],
+  entries: [Entry],
+) -> (Map<Text, Attempt>, Map<Text, Attempt>) {
+  if entries.any(entry => entry.is_explained)
+      or groups.any(fields => fields.get_all("status").size > 1) {
+    as_then = status_fields.former_groups(status_parts(message)[0].decoded_body_lossy())
+    return (Rules.first.attempts(message, as_then), Rules.later.attempts(message, as_then))
+  }
+
+  may_differ = entries.any(entry => entry.verdict == :warning or is_refusal(entry.status))
+  (if may_differ { Rules.first.attempts(message, groups) } else { Map() }, Map())
 }
 
 // A separator that the mailbox's reader passed over leaves the next message after this one's end.
@@ -352,7 +369,7 @@ pub fn read(bytes: [u8], now: Moment, is_unfinished: Bool = false) -> Report {
     return Report { message_id, findings: [], problems: problems + [problem] }
   }
 
-  report_time = time_in(message.headers, "date") else time_in(groups[0], "arrival-date")
+  report_time = report_time_in(message, groups)
   if parts.size > 1 { problems.push(:several_parts) }
   for fields in groups {
     invariant every entry in entries {
@@ -365,18 +382,18 @@ pub fn read(bytes: [u8], now: Moment, is_unfinished: Bool = false) -> Report {
     }
   }
 
-  formerly = former_attempts(groups, report_time, entries)
+  (first_attempts, later_attempts) = former_attempts(message, groups, entries)
   var findings = List<Finding>()
   for entry in one_for_each_address(entries) {
     invariant every found in findings {
       if is_about_the_post(found.status) { found.attempt.outcome != :hard }
     }
 
-    former = formerly.get(entry.address)
+    (first, later) = (first_attempts.get(entry.address), later_attempts.get(entry.address))
 
     // This comes last, so that which entry stands for an address doesn't depend on when it's read.
     // A warning's report is listed just when earlier versions listed it.
-    at = if entry.verdict == :warning and former is some(listed) { listed.at } else { entry.at }
+    at = if entry.verdict == :warning and first is some(listed) { listed.at } else { entry.at }
     if at > now + clock_slack {
       problems.push_unique(:in_the_future)
     } else if entry.attempt() is some(attempt) {
@@ -384,7 +401,7 @@ pub fn read(bytes: [u8], now: Moment, is_unfinished: Bool = false) -> Report {
         address: entry.address,
         attempt,
         status: entry.status,
-        former: former else attempt,
+        former: Former { first: first else attempt, later: later else attempt },
       })
     }
   }

@@ -3,8 +3,8 @@ import json { Json }
 import ./history {
   Change, Event, History, accounts_for, has_nothing_after, is_just_released, is_update,
 }
-import ./inherited { Inherited, Reading, later_of, was_counted }
-import ./ladder { State, Window }
+import ./inherited { Counted, Inherited, Reading, later_of, was_counted }
+import ./ladder { Attempt, State, Window }
 
 // `recipients` has no default, so that some other JSON file isn't taken for an empty roster.
 // `inherited` is empty unless an earlier version began these states.
@@ -18,19 +18,54 @@ pub type Roster {
 
 Roster is Json {
   is_saved = true
+  version = 5
+
+  fn upgrade(take old: RosterV4) -> Roster {
+    // What was recorded stays, and just the bounces that it accounts for will be passed over too.
+    claim identical(result.recipients, old.recipients)
+    claim identical(result.forgotten_up_to, old.forgotten_up_to)
+    claim every address: Text, reading: Reading {
+      is_inherited(result.inherited, address, reading)
+        == (is_counted(old.inherited, address, reading.event, reading.former.first)
+          or (old.recipients.get(address) is some(history)
+            and was_counted(history, reading.event, reading.former.later)))
+    }
+
+    var inherited = Map<Text, Inherited>()
+    for address, first in old.inherited { inherited[address] = Inherited { first, later: none } }
+    for address, recipient in old.recipients {
+      inherited[address] = Inherited {
+        first: old.inherited.get(address),
+        later: Counted.of(recipient),
+      }
+    }
+
+    Roster { recipients: old.recipients, inherited, forgotten_up_to: old.forgotten_up_to }
+  }
+}
+
+// The states as they were saved while a 4.x.x behind 5.0.0 was hard, and some reports were split
+// into other fields than they are today.
+type RosterV4 {
+  recipients: Map<Text, History>,
+  inherited: Map<Text, Counted>,
+  forgotten_up_to: Map<Text, Moment>,
+}
+
+RosterV4 is Json {
   version = 4
 
-  fn upgrade(take old: RosterV3) -> Roster {
+  fn upgrade(take old: RosterV3) -> RosterV4 {
     claim identical(result.recipients, old.recipients), identical(result.inherited, old.inherited)
     claim result.forgotten_up_to.is_empty()
 
-    Roster { recipients: old.recipients, inherited: old.inherited, forgotten_up_to: Map() }
+    RosterV4 { recipients: old.recipients, inherited: old.inherited, forgotten_up_to: Map() }
   }
 }
 
 // The states as they were saved before anyone could be forgotten. The program that wrote those has
 // to refuse today's, or it would count the forgotten reports again.
-type RosterV3 { recipients: Map<Text, History>, inherited: Map<Text, Inherited> }
+type RosterV3 { recipients: Map<Text, History>, inherited: Map<Text, Counted> }
 
 RosterV3 is Json {
   version = 3
@@ -44,7 +79,7 @@ RosterV3 is Json {
 
 // The states as they were saved before there were releases. The program that wrote those has to
 // refuse today's, or it would drop the releases and count the old bounces again.
-type RosterV2 { recipients: Map<Text, History>, inherited: Map<Text, Inherited> }
+type RosterV2 { recipients: Map<Text, History>, inherited: Map<Text, Counted> }
 
 RosterV2 is Json {
   version = 2
@@ -52,13 +87,13 @@ RosterV2 is Json {
   fn upgrade(take old: RosterV1) -> RosterV2 {
     // What was recorded stays, and just the bounces that it accounts for will be passed over.
     claim identical(result.recipients, old.recipients)
-    claim every address: Text, reading: Reading {
-      is_inherited(result.inherited, address, reading)
-        == (old.recipients.get(address) is some(history) and was_counted(history, reading))
+    claim every address: Text, event: Event, then: Attempt {
+      is_counted(result.inherited, address, event, then)
+        == (old.recipients.get(address) is some(history) and was_counted(history, event, then))
     }
 
-    var inherited = Map<Text, Inherited>()
-    for address, recipient in old.recipients { inherited[address] = Inherited.of(recipient) }
+    var inherited = Map<Text, Counted>()
+    for address, recipient in old.recipients { inherited[address] = Counted.of(recipient) }
     RosterV2 { recipients: old.recipients, inherited }
   }
 }
@@ -82,15 +117,25 @@ spec fn Roster.history_of(self, address: Text) -> History {
   @recipients.get(address) else History.new()
 }
 
+spec fn is_counted(
+  counted: Map<Text, Counted>,
+  address: Text,
+  event: Event,
+  then: Attempt,
+) -> Bool {
+  counted.get(address) is some(known) and known.has(event, then)
+}
+
 spec fn is_inherited(inherited: Map<Text, Inherited>, address: Text, reading: Reading) -> Bool {
   inherited.get(address) is some(known) and known.has(reading)
 }
 
 spec fn Roster.is_forgotten(self, address: Text, reading: Reading) -> Bool {
   at = @forgotten_up_to.get(address) else return false
-  (today, former) = (reading.event.attempt, reading.former)
+  (today, first, later) = (reading.event.attempt, reading.former.first, reading.former.later)
   today.at <= at
-    or (former.at <= at and today.outcome != :delivered and former.outcome != :delivered)
+    or (first.at <= at and today.outcome != :delivered and first.outcome != :delivered)
+    or (later.at <= at and today.outcome != :delivered and later.outcome != :delivered)
 }
 
 spec fn Roster.passes_over(self, address: Text, reading: Reading) -> Bool {
@@ -292,8 +337,7 @@ spec fn Roster.has_time(self, address: Text, at: Moment) -> Bool {
   @forgotten_up_to.get(address) == at
     or (@recipients.get(address) is some(history)
       and (history.released_at == at or history.steps.last()?.event.attempt.at == at))
-    or (@inherited.get(address) is some(known)
-      and (known.delivered_at == at or any bounce in known.bounces { bounce.attempt.at == at }))
+    or (@inherited.get(address) is some(known) and known.has_time(at))
 }
 
 // Whether `up_to` is late enough that nothing counts again, and no later than it has to be.

@@ -1,10 +1,11 @@
 import ./history { Citation }
-import ./ladder { Attempt, Outcome }
+import ./inherited { Former }
+import ./ladder { Outcome }
 
 fn on(day: Int, outcome: Outcome) -> Reading {
   attempt = Attempt { at: Moment.epoch() + 24h * day, outcome }
   event = Event { attempt, status: "", message: Citation { id: "", mailbox: "in", number: 1 } }
-  Reading { event, former: attempt }
+  Reading { event, former: Former { first: attempt, later: attempt } }
 }
 
 test "any roster that mail leads to is read back as it was saved" (
@@ -35,10 +36,11 @@ test "states from before there were releases or prunes are read as they were sav
   var history = History.new()
   _ = history.record([on(0, :hard).event], 48h)
   recipients = json.encode(Map.of_pairs([("ann", history)]))
-  inherited = json.encode(Map.of_pairs([("ann", Inherited.of(history))]))
-  fields = `"recipients":` + recipients + `,"inherited":` + inherited
-  expect Roster.decode(`{"stet_version":` + version + "," + fields + "}\n").encode()
-    == `{"stet_version":4,` + fields + `,"forgotten_up_to":{}}` + "\n"
+  counted = json.encode(Counted.of(history))
+  fields = `"recipients":` + recipients + `,"inherited":{"ann":`
+  both = `{"first":` + counted + `,"later":` + counted + "}"
+  expect Roster.decode(`{"stet_version":` + version + "," + fields + counted + "}}\n").encode()
+    == `{"stet_version":5,` + fields + both + `},"forgotten_up_to":{}}` + "\n"
 }
 
 fn Roster.feed(edit self, address: Text, readings: List<Reading>) {

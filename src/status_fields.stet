@@ -57,10 +57,9 @@ fn carries_on(above: Headers, below: Headers, follows_a_fold: Bool) -> Bool {
 }
 
 // The first group has the report's own fields. Others are left out if they have none that we read.
-pub fn groups(body: [u8]) -> List<Headers> {
+fn grouped(all_lines: [[u8]]) -> List<Headers> {
   var found = List<Headers>()
-  for section in with_whole_replies(body.split('\n').list())
-      .split_where(line => line is [] | ['\r']) {
+  for section in all_lines.split_where(line => line is [] | ['\r']) {
     // A line of spaces may be a fold, or may be meant as an empty line.
     for index, lines in section.split_where(line => line.trim().is_empty()) {
       fields = parse_paragraph(lines)
@@ -77,3 +76,8 @@ pub fn groups(body: [u8]) -> List<Headers> {
 
   found
 }
+
+pub fn groups(body: [u8]) -> List<Headers> { grouped(with_whole_replies(body.split('\n').list())) }
+
+// The groups that earlier versions found, which is how to tell what their states have counted.
+pub fn former_groups(body: [u8]) -> List<Headers> { grouped(body.split('\n').list()) }
