@@ -1378,3 +1378,26 @@ test "no bounce that version 4 of the states has counts again, whatever has happ
     expect read_file("states") == saved
   })
 }
+
+test "a quarantined subscriber isn't mailed or forgotten for a stray character" with scenarios {
+  line = each("gus@x.", "“gus@x”", "gus@x\u{200b}", "\u{200b}gus@x")
+  command = each("due", "prune")
+  with_readers(() => {
+    saved = read_file("states")
+    expect run_command("{command} states -", input: "\u{feff}ann@x\n{line}\n") == CommandResult {
+      exit_code: 2,
+      stderr: "bounce-ladder: standard input: line 2 isn't one address, or Name <address>\n",
+    }
+
+    expect read_file("states") == saved
+  })
+}
+
+test "an unclosed parenthesis in a name doesn't stop the mailing" with scenarios {
+  with_readers(() => {
+    lines = "Gus :( <gus@x>\n“Zoe”\u{200b} :( Jr. <zoe@x>\n"
+    expect run_command("due states -", input: lines)
+      == CommandResult { stdout: "“Zoe”\u{200b} :( Jr. <zoe@x>\n" }
+    expect run_command("due states - --held", input: lines).stdout == "gus@x\tquarantined\tnever\n"
+  })
+}
