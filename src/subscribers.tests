@@ -1,3 +1,5 @@
+import unicode
+
 fn lines_in(file: [u8]) -> Text {
   parse(file).map(subscriber => subscriber.line.utf8_lossy()).join("|")
 }
@@ -105,4 +107,59 @@ test "a subscriber has the address that a report with the same spelling would gi
   fields = "Final-Recipient: rfc822; {spelling}\nAction: failed\nStatus: 5.1.1\n"
   report = "Date: 1 Jan 1970 00:00 GMT\nContent-Type: message/delivery-status\n\n{fields}"
   expect dsn.read(report, Moment.epoch()).findings.map(found => found.address) == [address]
+}
+
+// Every curly quote and invisible character.
+fn strays() -> List<Char> {
+  bounds = (unicode.category_ranges("Cf") else panic("no such category")) + [0x2018, 0x201f]
+  var found = List<Char>()
+  for range in bounds.chunks(2) {
+    for code in range[0]..=range[1] { found.push(Char.of(u32(code)) else panic("no character")) }
+  }
+
+  found
+}
+
+test "no stray character in an address makes another subscriber, and a name may have any" {
+  (before, after) = each((" ", ""), ("Gus <", ">"), ("Gus :( <", "> (work)"))
+  address = "gus@x.example"
+  expect parse("{before}{address}.{after}") fails BadLine { number: 1 }
+  for stray in strays() {
+    for at in 0..=address.size {
+      line = "{before}{address[..at]}{stray}{address[at..]}{after}"
+      expect parse(line) fails BadLine { number: 1 }
+    }
+
+    expect address_on("{stray}Gus{stray}. <{address}> ({stray})") == address
+  }
+}
+
+const name_pieces: List<Text> = [
+  "Gus",
+  " ",
+  ":(",
+  "(",
+  "(at work)",
+  "(was ann@x)",
+  "<3",
+  "\"G.\"",
+  "Jr.",
+  "“",
+  "\u{200b}",
+  "\\ ",
+]
+
+test "whatever a name has, the line is its address's, and is an error if that's bad" (
+  picks: List<u8>,
+) {
+  name = picks.map(pick => name_pieces[pick % name_pieces.size]).join("")
+  comment = each("", " (work)", " (work")
+  expect address_on("{name} <Gus@x>{comment}") == "gus@x"
+  for bad in ["<gus@x.>", "<(gus@x>", "<gus@x(>", "<gus@x> Grey", "ann@x, <gus@x>", "Gus gus@x"] {
+    expect address_on("{name} {bad}{comment}") is none
+  }
+}
+
+test "a parenthesis that's left open after an address still begins a comment" {
+  expect address_on(each("gus@x (Gus", "<gus@x> (was <ann@x>", "gus@x (Ann <ann@x>")) == "gus@x"
 }
