@@ -84,6 +84,8 @@
   and `\x{EB}` isn't decoded. A name needn't be UTF-8, and a byte-order mark may begin any line.
 - A line of subscribers is an error if anything but a name or a comment is beside the address, as in
   `Gus gus@x`, `gus@x,` or `"gus@x"`, or if its name holds another address. The first one is given.
+- An unclosed parenthesis after a subscriber's address begins a comment, so `ann@x (Gus <gus@x>` is
+  Ann's line.
 - `release` takes an address as a line of subscribers has it or as `list` prints it, in any ASCII
   case, and names every one that it refuses. With no `--at`, the time is the present whole second.
 - A release may have the same time as the latest report or release. One that's dated ahead takes

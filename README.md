@@ -81,7 +81,9 @@ exits with 0 even if it prints nobody. If the states are missing, it prints nobo
 The subscribers are a file, or `-` for standard input. Each line has one address, bare or as
 `Name <address>`. Blank lines, lines that begin with `#`, surrounding spaces, CRs and a byte-order
 mark are ignored, and a repeated address keeps its first line. Any other line is an error, and then
-nobody is printed.
+nobody is printed. So is one whose address ends in a full stop, or holds a curly quote (U+2018 to
+U+201F) or an invisible character (Unicode's category Cf). A name may have any of those, or an
+unclosed parenthesis.
 
 A subscriber is due from the moment that their wait ends. It runs from their latest recorded bounce.
 

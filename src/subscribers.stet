@@ -1,4 +1,5 @@
 // Reads the file of subscribers.
+import unicode
 import ./dsn
 
 // `address` is spelled as in the states. `line` is as it was written, in whatever encoding.
@@ -20,15 +21,44 @@ fn is_domain(domain: Str) -> Bool {
   })
 }
 
+// A curly quote or an invisible character, which an address picks up by being pasted.
+fn is_stray(c: Char) -> Bool {
+  c is '\u{2018}'..='\u{201f}' or (Int(c) > 127 and unicode.category(c) == :format)
+}
+
 // A report's reader makes the best of what it gets, and takes all of `Gus gus@x` for an address.
 // The states wouldn't know that one, so it would be due even if gus@x is quarantined.
 fn is_only_an_address(spelling: Str) -> Bool {
   (user, some(domain)) = spelling.cut_last('@') else return false
-  is_user(user) and is_domain(domain) and not spelling.contains("\u{fffd}")
+  is_user(user)
+    and is_domain(domain)
+    and not domain.ends_with(".")
+    and not spelling.chars.any(c => c == '\u{fffd}' or is_stray(c))
 }
 
-// Reads "ann@example.com" or "Ann Lee <ann@example.com>".
-pub fn address_on(line: Str) -> Text? {
+// Puts a space in place of each parenthesis that's opened before the last "<" and never closed.
+fn without_unclosed_in_name(line: Str) -> Text? {
+  name_size = try line.find_last('<')
+  var unclosed = List<Size>(), is_escaped = false
+  for at, byte in line.bytes {
+    match byte {
+      _ if is_escaped => is_escaped = false
+      '\\' if not unclosed.is_empty() => is_escaped = true
+      '(' => unclosed.push(at)
+      ')' => _ = unclosed.pop()
+      else => {}
+    }
+  }
+
+  var bytes = copy line.bytes
+  for at in unclosed {
+    if at < name_size { bytes[at] = ' ' }
+  }
+
+  bytes.into_text()
+}
+
+fn address_outside_comments(line: Str) -> Text? {
   written = dsn.without_comments(line)
   if dsn.names_several_addresses(written) { return none }
   spelling = match written.trim().strip_suffix(">") {
@@ -37,6 +67,12 @@ pub fn address_on(line: Str) -> Text? {
   }
 
   if is_only_an_address(spelling) { dsn.parse_address(spelling) } else { none }
+}
+
+// Reads "ann@example.com" or "Ann Lee <ann@example.com>". An unclosed parenthesis begins a comment
+// if the address comes before it, and is otherwise part of the name.
+pub fn address_on(line: Str) -> Text? {
+  address_outside_comments(line) else address_outside_comments(try without_unclosed_in_name(line))
 }
 
 // Also takes an address as `list` prints it, however odd the spelling that its reports gave.
