@@ -1401,3 +1401,34 @@ test "an unclosed parenthesis in a name doesn't stop the mailing" with scenarios
     expect run_command("due states - --held", input: lines).stdout == "gus@x\tquarantined\tnever\n"
   })
 }
+
+// Ann's two hard bounces, this entry, and another hard bounce.
+fn around_bounces(entry: Str) -> Text {
+  mail("m1", 2, "ann@x", "5.1.1")
+    + mail("m2", 3, "ann@x", "5.1.1")
+    + entry
+    + mail("m4", 5, "ann@x", "5.1.1")
+}
+
+test "a delivery counts though no empty line comes before its first recipient" with scenarios {
+  gap = each("\n", "\n \n")
+  delivery = also(mail("m3", 4, "ann@x", "2.0.0"), "bob@x", "delivered", "2.0.0")
+    .replace("\n\nReporting-MTA: dns; mx\n\n", "{gap}Reporting-MTA: dns; mx{gap}")
+  with_tool(() => {
+    write_file("in", around_bounces(delivery))
+    expect run_command("update states in").exit_code == 0
+    expect run_command("list states").stdout == "ann@x\tretry\t1\nbob@x\tactive\t0\n"
+  })
+}
+
+test "a recipient whose lines are all indented isn't lost without a word" with scenarios {
+  indented = " Final-Recipient: rfc822; ann@x\n Action: delivered\n Status: 2.0.0\n"
+  delivery = mail("m3", 4, "bob@x", "2.0.0").replace("--B--", "{indented}\n--B--")
+  with_tool(() => {
+    write_file("in", around_bounces(delivery))
+    run = run_command("update states in")
+    expect run.stdout.contains("skipped in #3 <m3@mx>: the report is damaged or cut short\n")
+    expect run.exit_code == 1
+    expect run_command("list states").stdout == "ann@x\tsuspended\t3\nbob@x\tactive\t0\n"
+  })
+}
