@@ -627,3 +627,74 @@ test "5.0.0 is judged by its reply's code, wherever that is and however its line
   expect summary(message.replace("\n", if has_cr { "\r\n" } else { "\n" }))
     == "ann@x {code.finding} 2026-03-01T07:00:00Z\nbob@x hard 5.0.0 2026-03-02T09:00:00Z"
 }
+
+// What comes between two paragraphs of a status part.
+table Divider | text: Str {
+  empty_line  | "\n"
+  spaces      | " \n"
+  nothing     | ""
+}
+
+table Indent | text: Str {
+  flush      | ""
+  space      | " "
+  tab        | "\t"
+  hard_space | "\u{a0}"
+}
+
+type Named { above: Divider, indent: Indent, is_original: Bool, has_reply: Bool }
+type AllNamed = List<Named> where 1 <= it.size <= 4
+
+fn Named.fields(self, address: Str) -> Text {
+  name = if @is_original {
+    "Original-Recipient: {address}\nFinal-Recipient: home@x"
+  } else {
+    "Final-Recipient: {address}"
+  }
+
+  reply = if @has_reply { "\nDiagnostic-Code: smtp; 451 Later" } else { "" }
+  @above.text
+    + "{name}\n{soft_bounce}{reply}".lines().map(line => "{@indent.text}{line}\n").join("")
+}
+
+test "each recipient is read or else the report is listed, however its status part is laid out" (
+  below_type: Divider,
+  everyone: AllNamed,
+  has_boundaries: Bool,
+  has_cr: Bool,
+) {
+  var part = "Content-Type: message/delivery-status\n{below_type.text}"
+    + "Reporting-MTA: dns; mx\nArrival-Date: 2 Mar 2026 09:00 GMT\n"
+  var flush = List<Text>()
+  for index, named in everyone {
+    part.add(named.fields("u{index}@x"))
+    if named.indent == :flush { flush.push("u{index}@x") }
+  }
+
+  // A mail program or a delivery agent may add these to the message's own header.
+  header = "Original-Recipient: rfc822; list@x\nStatus: RO\n"
+  message = header
+    + if has_boundaries {
+      "Content-Type: multipart/report; boundary=B\n\n--B\n{part}\n--B--\n"
+    } else {
+      part
+    }
+
+  report = read(message.replace("\n", if has_cr { "\r\n" } else { "\n" }), now)
+  found = report.findings.map(finding => finding.address)
+  expect found.all(address => flush.has(address))
+  expect report.problems.is_empty() == (found.size == everyone.size)
+
+  // Only those who are indented or run together are left out.
+  if everyone[1..].all(named => named.above != :nothing) {
+    expect found == flush
+    expect report.problems == if flush.size == everyone.size { [] } else { [:damaged] }
+  }
+}
+
+test "a sound report's own header names no recipient" {
+  fields = "Original-Recipient: rfc822; list@x\nStatus: RO\n"
+  report = report_of(["Final-Recipient: ann@x\n{soft_bounce}"])
+  expect summary(each(fields + report, report.replace("status\n", "status\n{fields}")))
+    == "ann@x soft 4.4.7 2026-03-02T09:00:00Z"
+}
