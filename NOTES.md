@@ -20,6 +20,7 @@
 12. Pruning never changes a subscriber's state, count or wait.
 13. Right after a prune, `list` shows only subscribers, and every address that it lost has been
     printed.
+14. Each recipient in a report is read, or else the report is listed as skipped.
 
 ## Other rules
 - Any bounce can lead to retry or backoff. A soft one interrupts a run of hard ones.
@@ -32,7 +33,8 @@
   and lines of spaces change nothing.
 - What an earlier version recorded stays as it was recorded, even a warning, a hard 5.7.1 or a full
   mailbox behind a hard 5.0.0. A bounce is passed over if that version would have found it in its
-  states, or no later than their delivery or release, reading it as it did then.
+  states, or no later than their delivery or release, reading it as it did then. A recipient or a
+  report that it missed counts when it's fed again, and a delivery is never passed over.
 - Each rung takes one more bounce, and the window is 30 days unless it's set.
 - Each report counts by itself, even if several are about one mailing.
 - A step is one message's outcome for one recipient. Steps are taken in time order. At the same
@@ -58,6 +60,11 @@
   fields after those are still that recipient's, unless they name another or repeat a field.
 - Recipients with no blank line between them are skipped as damaged, since either could own an
   outcome.
+- A status part's fields are read even if no empty line parts them from its Content-Type. An
+  Original-Recipient in the header of a report with no boundaries isn't a recipient by itself.
+- An indented line that names a recipient isn't counted, and its report is listed as damaged. The
+  other recipients count. It isn't listed if that line is folded straight into a Diagnostic-Code,
+  with no blank line above it there and no indented Action or Status.
 - A report is listed as skipped, once, if a line after its outermost closing boundary begins with
   `From ` in the mailbox, so `>From ` doesn't count. That holds for a damaged report too. The report
   counts as it would have, and what follows it isn't read.

@@ -274,7 +274,15 @@ fn status_parts(part: mime.Part) -> List<mime.Part> {
   if part.is_multipart { part.parts.flat_map(inner => status_parts(inner)) } else { [] }
 }
 
-fn field_groups(message: mime.Part, parts: [mime.Part], is_cut_short: Bool) -> List<mime.Headers> {
+// A status part's text. `overrun` is the start of it, if mime took that for the part's header.
+data StatusText { overrun: List<u8>, body: List<u8> }
+
+fn status_text(
+  bytes: [u8],
+  message: mime.Part,
+  parts: [mime.Part],
+  is_cut_short: Bool,
+) -> StatusText {
   part = parts.first() else {
     report_type = message.headers.param_lossy("content-type", "report-type") else ""
     if report_type.lower_ascii().ends_with("delivery-status") { fail Problem.damaged }
@@ -283,9 +291,13 @@ fn field_groups(message: mime.Part, parts: [mime.Part], is_cut_short: Bool) -> L
 
   // A report that's still being written could read differently next time, and so count twice.
   if is_cut_short and part.end == message.end { fail Problem.damaged }
-  groups = status_fields.groups(part.decoded_body_strict() catch _ { fail Problem.damaged })
-  if not groups.any(is_about_a_recipient) { fail Problem.damaged }
-  groups
+  StatusText {
+    overrun: status_fields.taken_for_header(
+      bytes[part.start..part.body_start],
+      not message.is_multipart,
+    ),
+    body: part.decoded_body_strict() catch _ { fail Problem.damaged },
+  }
 }
 
 // An alias can put one address in a report several times. The mildest verdict stands for them all.
@@ -316,13 +328,15 @@ fn Rules.attempts(self, message: mime.Part, groups: [mime.Headers]) -> Map<Text,
 
 // The attempt that the first and the later versions found for each address, unless they read this
 // report as it's read today. Its time may differ too, since another of the address's entries may
-// have stood for it.
+// have stood for it. They read just the status part's body, which `is_body` says `groups` are.
 fn former_attempts(
   message: mime.Part,
   groups: [mime.Headers],
   entries: [Entry],
+  is_body: Bool,
 ) -> (Map<Text, Attempt>, Map<Text, Attempt>) {
-  if entries.any(entry => entry.is_explained)
+  if not is_body
+      or entries.any(entry => entry.is_explained)
       or groups.any(fields => fields.get_all("status").size > 1) {
     as_then = status_fields.former_groups(status_parts(message)[0].decoded_body_lossy())
     return (Rules.first.attempts(message, as_then), Rules.later.attempts(message, as_then))
@@ -364,13 +378,20 @@ pub fn read(bytes: [u8], now: Moment, is_unfinished: Bool = false) -> Report {
   parts = status_parts(message)
   var entries = List<Entry>(), problems = List<Problem>()
   if may_hide_a_message(message) { problems.push(:hidden_message) }
-  groups = field_groups(message, parts, is_cut_short) catch problem {
+  text = status_text(bytes, message, parts, is_cut_short) catch problem {
     if problem == :not_a_report { problems.clear() }
     return Report { message_id, findings: [], problems: problems + [problem] }
   }
 
+  whole_text = text.overrun + text.body
+  groups = status_fields.groups(whole_text)
+  if not groups.any(is_about_a_recipient) {
+    return Report { message_id, findings: [], problems: problems + [Problem.damaged] }
+  }
+
   report_time = report_time_in(message, groups)
   if parts.size > 1 { problems.push(:several_parts) }
+  if status_fields.has_indented_recipient(whole_text) { problems.push(:damaged) }
   for fields in groups {
     invariant every entry in entries {
       not is_about_the_post(entry.status) or entry.verdict != :hard
@@ -382,7 +403,8 @@ pub fn read(bytes: [u8], now: Moment, is_unfinished: Bool = false) -> Report {
     }
   }
 
-  (first_attempts, later_attempts) = former_attempts(message, groups, entries)
+  (first_attempts, later_attempts) =
+    former_attempts(message, groups, entries, is_body: text.overrun.is_empty())
   var findings = List<Finding>()
   for entry in one_for_each_address(entries) {
     invariant every found in findings {

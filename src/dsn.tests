@@ -235,8 +235,15 @@ test "no Diagnostic-Code changes what's read" (reply: List<ReplyLine>, place: u8
   lines = reply.map(line => "\n{line.text}").join("")
   fields.insert(1 + Int(place) % 4, "Diagnostic-Code: smtp; 550{lines}")
   message = report_of([fields.join("\n"), "{soft_bounce}\nFinal-Recipient: rfc822; bob@x"])
+
+  // An indented address could be a recipient, if it has an action or isn't in the reply's fold.
+  after_fold = reply[reply.find_where(line => line is :spaces | :empty | :link) else reply.size..]
+  before_link = reply[..reply.find(:link) else reply.size]
+  may_hide = after_fold.has(:like_an_address)
+    or (before_link.has(:like_an_address) and before_link.has(:like_an_action))
   expect summary(message.replace("\n", if has_cr { "\r\n" } else { "\n" }))
     == "ann@x hard 5.1.1 2026-03-01T07:00:00Z\nbob@x soft 4.4.7 2026-03-02T09:00:00Z"
+      + if may_hide { "\ndamaged" } else { "" }
 }
 
 table Gap        | text: Str {
@@ -685,8 +692,10 @@ test "each recipient is read or else the report is listed, however its status pa
   expect found.all(address => flush.has(address))
   expect report.problems.is_empty() == (found.size == everyone.size)
 
-  // Only those who are indented or run together are left out.
-  if everyone[1..].all(named => named.above != :nothing) {
+  // Only those who are indented or run together are left out, unless the only date is garbled.
+  if everyone[0].above == :nothing and everyone[0].indent != :flush {
+    expect found.is_empty()
+  } else if everyone[1..].all(named => named.above != :nothing) {
     expect found == flush
     expect report.problems == if flush.size == everyone.size { [] } else { [:damaged] }
   }

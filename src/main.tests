@@ -1319,7 +1319,9 @@ table Failing  | status: Str                                   | then: Str {
 }
 
 // A report that names ann more than once, so that another of her failures may now stand for her.
-type OldReport { first: (Day, Failing), second: (Day, Failing), has_id: Bool }
+type OldReport { first: (Day, Failing), second: (Day, Failing), has_id: Bool, flaw: Flaw }
+
+type Flaw = sound | first_in_header
 
 fn failure_of_ann(day: Int, status: Str) -> Text {
   "Final-Recipient: ann@x\nLast-Attempt-Date: {day} Mar 2001\nAction: failed\nStatus: {status}\n"
@@ -1333,7 +1335,10 @@ fn OldReport.entry(self, id: Int, is_as_then: Bool) -> Text {
 
   id_field = if @has_id { "Message-ID: <{id}@mx>\n" } else { "" }
   header = "{Separator.dated.line}\n{id_field}Content-Type: message/delivery-status\n"
-  "{header}\n{first}\n{second}\n"
+  match @flaw {
+    :sound => "{header}\n{first}\n{second}\n"
+    :first_in_header => "{header}{if is_as_then { "" } else { first }}\n{second}\n"
+  }
 }
 
 type OldReports = List<OldReport> where it.size <= 3

@@ -4,6 +4,8 @@ import extra/mime { Headers }
 
 const recipient_names: List<Text> = ["original-recipient", "final-recipient"]
 const detail_names: List<Text> = ["action", "status", "diagnostic-code", "last-attempt-date"]
+const never_in_a_header: List<Text> = ["arrival-date", "final-recipient", "action"]
+const above_recipients: List<Text> = ["content-type", "reporting-mta"]
 
 fn begins_a_field(line: [u8]) -> Bool {
   (before, some(_)) = line.cut(':') else return false
@@ -11,9 +13,14 @@ fn begins_a_field(line: [u8]) -> Bool {
   not name.is_empty() and name.all(byte => byte is '!'..='~')
 }
 
-fn begins(line: [u8], name: Str) -> Bool {
-  line.cut(':') is (before, some(_)) and before.trim_end().equals_no_case_ascii(name)
+// Whether this line begins a field of this name, or would if it weren't indented.
+fn is_named(line: [u8], name: Str) -> Bool {
+  start = line.find_where(byte => byte is '!'..='~') else return false
+  rest = line.slice(start + name.size, line.size) else return false
+  line[start..start + name.size].equals_no_case_ascii(name) and rest.trim_start().starts_with(":")
 }
+
+fn has_name_in(line: [u8], names: [Text]) -> Bool { names.any(name => is_named(line, name)) }
 
 // Moves each Diagnostic-Code's blank lines to its end, so that none cuts off the rest of the reply.
 fn with_whole_replies(lines: [[u8]]) -> List<[u8]> {
@@ -22,7 +29,7 @@ fn with_whole_replies(lines: [[u8]]) -> List<[u8]> {
     if begins_a_field(line) {
       arranged.extend(blanks)
       blanks.clear()
-      is_in_reply = begins(line, "diagnostic-code")
+      is_in_reply = is_named(line, "diagnostic-code")
     }
 
     if is_in_reply and line.trim().is_empty() { blanks.push(line) } else { arranged.push(line) }
@@ -81,3 +88,43 @@ pub fn groups(body: [u8]) -> List<Headers> { grouped(with_whole_replies(body.spl
 
 // The groups that earlier versions found, which is how to tell what their states have counted.
 pub fn former_groups(body: [u8]) -> List<Headers> { grouped(body.split('\n').list()) }
+
+// The end of a status part's header, if that has run on into the report's fields for want of an
+// empty line. A whole message's header may have a Status or an Original-Recipient of its own.
+pub fn taken_for_header(header: [u8], is_whole_message: Bool) -> List<u8> {
+  lines = header.split('\n').list()
+  sign = lines.find_where(line => {
+    has_name_in(line, never_in_a_header)
+      or (is_named(line, "original-recipient") and not is_whole_message)
+  }) else return []
+
+  // A recipient's other fields may come before that line.
+  top = lines[..sign].find_last_where(line => has_name_in(line, above_recipients)) else sign
+  others = lines[top..sign].find_where(line => {
+    has_name_in(line, recipient_names) or has_name_in(line, detail_names)
+  })
+
+  lines[if others is some(at) { top + at } else { sign }..].join("\n")
+}
+
+// Indented fields could be quoted text, so `groups` leaves them out. An address with no outcome
+// that's folded into a Diagnostic-Code is only part of the reply.
+pub fn has_indented_recipient(body: [u8]) -> Bool {
+  var is_folded_reply = false, has_address = false, has_outcome = false
+  for line in body.split('\n') {
+    if begins_a_field(line) {
+      (is_folded_reply, has_address, has_outcome) =
+        (is_named(line, "diagnostic-code"), false, false)
+    } else if line.trim().is_empty() {
+      is_folded_reply = false
+    } else if has_name_in(line, recipient_names) {
+      if has_outcome or not is_folded_reply { return true }
+      has_address = true
+    } else if is_named(line, "action") or is_named(line, "status") {
+      if has_address { return true }
+      has_outcome = true
+    }
+  }
+
+  false
+}
