@@ -1437,3 +1437,15 @@ test "a recipient whose lines are all indented isn't lost without a word" with s
     expect run_command("list states").stdout == "ann@x\tsuspended\t3\nbob@x\tactive\t0\n"
   })
 }
+
+test "a report counts though its header has a field of a folder's own data" with scenarios {
+  delivery =
+    mail("m3", 4, "ann@x", "2.0.0").replace("\nDate:", "\nX-IMAP: 1772442000 0000000003\nDate:")
+  with_tool(() => {
+    write_file("in", around_bounces(delivery))
+    run = run_command("update states in")
+    expect run.stdout.ends_with("\n\n4 messages read, 1 recipient moved\n")
+    expect run.exit_code == 0
+    expect run_command("list states").stdout == "ann@x\tretry\t1\n"
+  })
+}
