@@ -1449,3 +1449,50 @@ test "a report counts though its header has a field of a folder's own data" with
     expect run_command("list states").stdout == "ann@x\tretry\t1\n"
   })
 }
+
+// Fields in which mail programs keep their own books.
+table Bookkeeping | field: Str {
+  imap            | "X-IMAP: 1772442000 0000000003"
+  odd_imap        | "x-imap: yes"
+  imap_base       | "X-IMAPbase: 1772442000 0000000003"
+  uid             | "X-UID: 7"
+  seen            | "Status: RO"
+  deleted         | "X-Status: D"
+  subject         | "Subject: DON'T DELETE THIS MESSAGE -- FOLDER INTERNAL DATA"
+}
+
+type Stored = report(List<Bookkeeping>) | damaged(List<Bookkeeping>) | folder_data
+type Folder = List<Stored> where it.size <= 6
+
+test "each report is numbered, and counts or is listed, whatever a mail program has added" (
+  folder: Folder,
+) with scenarios {
+  var mailbox = "", moves = "", notices = "", number = 0, moved = 0
+  for stored in folder {
+    (:report(added) | :damaged(added)) = stored else {
+      mailbox.add("{Separator.dated.line}\n{Bookkeeping.imap.field}\n\nThis is internal.\n\n")
+      continue
+    }
+
+    number += 1
+    fields = added.map(kept => "{kept.field}\n").join("")
+    entry = mail("m", 1, "u{number}@x", "5.1.1").replace("\nDate:", "\n{fields}Date:")
+    if stored is :damaged(_) {
+      mailbox.add(entry.replace("message/delivery-status", "text/plain"))
+      notices.add("skipped in #{number} <m@mx>: the report is damaged or cut short\n")
+    } else {
+      mailbox.add(entry)
+      moves.add("u{number}@x: active -> retry, count 1\n  active -> retry: a hard bounce\n")
+      moves.add("    2001-03-01T09:00:00Z hard bounce 5.1.1, in #{number} <m@mx>\n\n")
+      moved += 1
+    }
+  }
+
+  totals = "{number.with_noun("message", "messages")} read, "
+    + "{moved.with_noun("recipient", "recipients")} moved\n"
+  scenarios.run(main, autostart: false, files: [("in", mailbox.bytes)], () => {
+    run = run_command("update states in")
+    expect run.stdout == moves + notices + totals
+    expect run.exit_code == if notices.is_empty() { 0 } else { 1 }
+  })
+}
