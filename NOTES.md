@@ -77,6 +77,8 @@
   A date in the past is believed, however old.
 - Two reports on a recipient are the same if they have the same time, outcome and Message-ID (or
   none), whichever mailbox they're in.
+- A message with an X-IMAP field is a folder's own data, wherever it is, unless it's a report, even a
+  damaged one. It's neither numbered nor listed.
 - A message is cited by its mailbox, its position there when it was first read, and its Message-ID.
   Only the first 998 bytes of an id are kept and compared.
 - A recipient who moves and comes back within one run is reported too. Skipped messages are listed

@@ -74,13 +74,16 @@ pub fn Batch.read_mailbox(edit self, path: Path, name: Str, now: Moment) {
   messages.max_message_bytes = system.no_limit
   messages.keeps_quoting = true  // So that a ">From " line isn't taken for a hidden separator.
   while messages.next(() => source.next()) is some(message) {
-    if message.is_folder_data() { continue }
-    number += 1
     is_unfinished = source.breaks_off_at(messages.offset())
 
     // A message may begin with a quoted separator of its own, which mime only skips if it's bare.
     start = if message.bytes.starts_with(">From ") { 1 } else { 0 }
-    @add(dsn.read(message.bytes[start..], now, is_unfinished), name, number)
+    report = dsn.read(message.bytes[start..], now, is_unfinished)
+
+    // A folder's own data is known by a field that a report may have too.
+    if report.problems.has(:not_a_report) and message.is_folder_data() { continue }
+    number += 1
+    @add(report, name, number)
   }
 }
 
