@@ -1496,3 +1496,32 @@ test "each report is numbered, and counts or is listed, whatever a mail program 
     expect run.exit_code == if notices.is_empty() { 0 } else { 1 }
   })
 }
+
+// A hard bounce whose own Content-Type is that of a status part.
+fn without_boundaries(id: Str, day: Int, address: Str) -> Text {
+  mail(id, day, address, "5.1.1")
+    .replace("Content-Type: multipart/report; report-type=delivery-status; boundary=B\n\n--B\n", "")
+    .replace("--B--\n\n", "")
+}
+
+test "a bounce that's hidden in a report with no boundaries counts once it's mended"
+    with scenarios {
+  (first, second) = (without_boundaries("m1", 1, "bob@x"), without_boundaries("m2", 9, "ann@x"))
+  third = without_boundaries("m3", 10, "ann@x")
+  with_tool(() => {
+    write_file("in", first + second.replace(Separator.dated.line, Separator.undated.line) + third)
+    run = run_command("update states in")
+    expect run_command("list states").stdout == "ann@x\tretry\t1\nbob@x\tretry\t1\n"
+    expect run.stdout.ends_with("""
+
+      skipped in #1 <m1@mx>: another message may be hidden after its end
+      2 messages read, 2 recipients moved
+
+      """)
+    expect run.exit_code == 1
+
+    write_file("in", first + second + third)
+    expect run_command("update states in").exit_code == 0
+    expect run_command("list states").stdout == "ann@x\tbackoff\t2\nbob@x\tretry\t1\n"
+  })
+}
