@@ -1,4 +1,5 @@
 // These tests run the real main on a simulated machine.
+import codec
 import tasks
 import time
 import zone
@@ -1523,5 +1524,61 @@ test "a bounce that's hidden in a report with no boundaries counts once it's men
     write_file("in", first + second + third)
     expect run_command("update states in").exit_code == 0
     expect run_command("list states").stdout == "ann@x\tbackoff\t2\nbob@x\tretry\t1\n"
+  })
+}
+
+type Shape = multipart | plain | no_empty_line | base64
+
+// A bounce on a day of its own. `separator` comes before it.
+type Posted { to: Person, shape: Shape, separator: Separator, ends_in_empty_line: Bool }
+type AllPosted = List<Posted> where 1 <= it.size <= 5
+
+fn Posted.entry(self, index: Int) -> Text {
+  plain = without_boundaries("m{index}", index + 1, "{@to.name}@x")
+  (header, some(body)) = plain.cut_text("\n\n") else panic("no body")
+  entry = match @shape {
+    :multipart => mail("m{index}", index + 1, "{@to.name}@x", "5.1.1")
+    :plain => plain
+    :no_empty_line => "{header}\n{body.replace("mx\n\n", "mx\n")}"
+    :base64 => "{header}\nContent-Transfer-Encoding: base64\n\n{codec.base64(body)}\n\n"
+  }
+
+  if @ends_in_empty_line { entry } else { entry.trim_suffix("\n") }
+}
+
+test "a report of any shape counts as itself, and mending what it hides loses or repeats nothing" (
+  posts: AllPosted,
+  has_cr: Bool,
+) with scenarios {
+  var broken = "", mended = "", visible = "", notices = List<Text>(), number = 0, host = 0
+  for index, post in posts {
+    entry = post.entry(index)
+    mended.add(entry)
+    if index == 0 or post.separator == :dated {
+      (number, host) = (number + 1, index)
+      broken.add(entry)
+      visible.add(entry)
+    } else {
+      broken.add(entry.replace(Separator.dated.line, post.separator.line))
+      notices.push_unique(
+        "skipped in #{number} <m{host}@mx>: another message may be hidden after its end"
+      )
+    }
+  }
+
+  line_end = if has_cr { "\r\n" } else { "\n" }
+  scenarios.run(main, autostart: false, () => {
+    // Only the last entry of a mailbox has to end in an empty line.
+    for (mailbox, sound, listed) in [(broken, visible, notices), (mended, mended, List<Text>())] {
+      write_file("in", "{mailbox}\n".replace("\n", line_end))
+      run = run_command("update states in")
+      expect run.stdout.lines().filter(line => line.starts_with("skipped")).join("\n")
+        == listed.join("\n")
+      expect run.exit_code == if listed.is_empty() { 0 } else { 1 }
+
+      write_file("sound", "{sound}\n")
+      _ = run_command("update model{sound.size} sound")
+      expect run_command("list states") == run_command("list model{sound.size}")
+    }
   })
 }
