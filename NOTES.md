@@ -1,5 +1,12 @@
 # Notes
 
+## Open question
+- What should mending do where an earlier version has already counted the hidden message? It recorded
+  that bounce under the date and Message-ID of the report that hid it, and that stays as recorded.
+  The same mailbox counts nothing twice. But nothing in a mended one says where the message was
+  hidden, so it then counts under its own date too, against rule 5. Guessing from its neighbours
+  could drop real bounces, so README.md says to release the address or start new states.
+
 ## Rules that must always hold
 1. Nobody is suspended or quarantined except by consecutive hard bounces that all fall within the
    window, and an address that keeps bouncing like that does get there.
@@ -68,9 +75,11 @@
 - A report is listed as skipped, once, if a line after its outermost closing boundary begins with
   `From ` in the mailbox, so `>From ` doesn't count. That holds for a damaged report too. The report
   counts as it would have, and what follows it isn't read.
+- A report with no boundaries ends at its first line that begins with `From `, even in its header,
+  and is listed in the same way. What's above counts, even if the mailbox breaks off further down.
 - Only a message's first status part counts. If it has more, it's listed as skipped too.
 - A report needs no MIME boundaries. One that has none is skipped as cut short while it's the last
-  in its mailbox and no empty line follows it.
+  in its mailbox and neither an empty line nor a `From ` line ends it.
 - A Content-Length is trusted, and a separator with no date doesn't end the message before it.
 - The time is the Last-Attempt-Date, or else the report's Date, or else the Arrival-Date. An unknown
   zone is UTC. An outcome with no time, or one that's over 24 hours ahead of the clock, is skipped.

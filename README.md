@@ -133,15 +133,21 @@ latest report or release, under `forgotten_up_to`, and only a report that's date
     skipped bounces.mbox #2 <b2@lists.example>: another message may be hidden after its end
 
 That report has counted, but a line after its closing MIME boundary begins with `From `, and nothing
-from there to the next message was read. To mend the mailbox, find that line and:
+from there to the next message was read. A report with no boundaries ends at its first such line. To
+mend the mailbox, find that line and:
 - If it's a separator with no date, give it one, as in
   `From MAILER-DAEMON Mon Mar  2 09:00:00 2026`.
 - If the report has a Content-Length field, which may span the next message, delete that field.
-- If the line is only text, put `>` before it.
+- If the line is only text, put `>` before it. In a report with no boundaries, also delete what's
+  below it about any recipient who is named above it, since they've counted without that.
 
 Then run `update` again. The message takes its place in time order, and nothing counts twice. A
 message that's hidden in other mail gets no such notice, and nor does one that's hidden in a report
-with no closing boundary.
+whose closing boundary is missing.
+
+Earlier versions read a message that was hidden in a report with no boundaries as part of that
+report. If one of them recorded a bounce that way, it stays, and mending counts it a second time.
+Release that address, or feed the mended mailboxes to a new file of states.
 
 ### States from an earlier version
 States from any earlier version work with every command, but once this version has saved them,

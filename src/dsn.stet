@@ -274,6 +274,12 @@ fn status_parts(part: mime.Part) -> List<mime.Part> {
   if part.is_multipart { part.parts.flat_map(inner => status_parts(inner)) } else { [] }
 }
 
+fn is_report(message: mime.Part) -> Bool {
+  not status_parts(message).is_empty()
+    or (message.headers.param_lossy("content-type", "report-type") else "").lower_ascii()
+      .ends_with("delivery-status")
+}
+
 // A status part's text. `overrun` is the start of it, if mime took that for the part's header.
 data StatusText { overrun: List<u8>, body: List<u8> }
 
@@ -282,21 +288,15 @@ fn status_text(
   message: mime.Part,
   parts: [mime.Part],
   is_cut_short: Bool,
-) -> StatusText {
-  part = parts.first() else {
-    report_type = message.headers.param_lossy("content-type", "report-type") else ""
-    if report_type.lower_ascii().ends_with("delivery-status") { fail Problem.damaged }
-    fail Problem.not_a_report
-  }
+) -> StatusText? {
+  part = try parts.first()
 
   // A report that's still being written could read differently next time, and so count twice.
-  if is_cut_short and part.end == message.end { fail Problem.damaged }
+  if is_cut_short and part.end == message.end { return none }
+  header = bytes[part.start..part.body_start]
   StatusText {
-    overrun: status_fields.taken_for_header(
-      bytes[part.start..part.body_start],
-      not message.is_multipart,
-    ),
-    body: part.decoded_body_strict() catch _ { fail Problem.damaged },
+    overrun: status_fields.taken_for_header(header, is_whole_message: not message.is_multipart),
+    body: part.decoded_body_strict() catch _ { return none },
   }
 }
 
@@ -328,7 +328,8 @@ fn Rules.attempts(self, message: mime.Part, groups: [mime.Headers]) -> Map<Text,
 
 // The attempt that the first and the later versions found for each address, unless they read this
 // report as it's read today. Its time may differ too, since another of the address's entries may
-// have stood for it. They read just the status part's body, which `is_body` says `groups` are.
+// have stood for it. They read all of the status part's body and no more, and `is_body` is whether
+// `groups` are from just that.
 fn former_attempts(
   message: mime.Part,
   groups: [mime.Headers],
@@ -338,7 +339,8 @@ fn former_attempts(
   if not is_body
       or entries.any(entry => entry.is_explained)
       or groups.any(fields => fields.get_all("status").size > 1) {
-    as_then = status_fields.former_groups(status_parts(message)[0].decoded_body_lossy())
+    body = status_parts(message).first()?.decoded_body_lossy() else []
+    as_then = status_fields.former_groups(body)
     return (Rules.first.attempts(message, as_then), Rules.later.attempts(message, as_then))
   }
 
@@ -367,21 +369,27 @@ pub fn read(bytes: [u8], now: Moment, is_unfinished: Bool = false) -> Report {
     if is_about_the_post(found.status) { found.attempt.outcome != :hard }
   }
 
-  (message, flaws) = mime.parse(bytes, mime.Limits {})
+  (whole, flaws) = mime.parse(bytes, mime.Limits {})
+  if not is_report(whole) {
+    return Report { message_id: id_in(whole.headers), findings: [], problems: [:not_a_report] }
+  }
+
+  // With no boundary to end it, a report ends at any line that could be a separator.
+  end = if whole.parts.is_empty() { bytes.find_bytes("\nFrom ") } else { none }
+  above = end.map(at => mime.parse(bytes[..at + 1], mime.Limits {}).0)
+  message = above else whole
   is_cut_short = if message.is_multipart {
     flaws.has(:missing_final_boundary)
   } else {
-    is_unfinished
+    is_unfinished and end is none
   }
 
   message_id = id_in(message.headers)
   parts = status_parts(message)
   var entries = List<Entry>(), problems = List<Problem>()
-  if may_hide_a_message(message) { problems.push(:hidden_message) }
-  text = status_text(bytes, message, parts, is_cut_short) catch problem {
-    if problem == :not_a_report { problems.clear() }
-    return Report { message_id, findings: [], problems: problems + [problem] }
-  }
+  if end is not none or may_hide_a_message(message) { problems.push(:hidden_message) }
+  text = status_text(bytes, message, parts, is_cut_short)
+    else return Report { message_id, findings: [], problems: problems + [Problem.damaged] }
 
   whole_text = text.overrun + text.body
   groups = status_fields.groups(whole_text)
@@ -404,7 +412,7 @@ pub fn read(bytes: [u8], now: Moment, is_unfinished: Bool = false) -> Report {
   }
 
   (first_attempts, later_attempts) =
-    former_attempts(message, groups, entries, is_body: text.overrun.is_empty())
+    former_attempts(whole, groups, entries, is_body: text.overrun.is_empty() and end is none)
   var findings = List<Finding>()
   for entry in one_for_each_address(entries) {
     invariant every found in findings {

@@ -707,3 +707,17 @@ test "a sound report's own header names no recipient" {
   expect summary(each(fields + report, report.replace("status\n", "status\n{fields}")))
     == "ann@x soft 4.4.7 2026-03-02T09:00:00Z"
 }
+
+test "a report with no boundaries ends at a line that begins with From, and at no other" {
+  (ann, bob) = ("Final-Recipient: ann@x\n{soft_bounce}", "Final-Recipient: bob@x\n{soft_bounce}")
+  found = "ann@x soft 4.4.7 2026-03-02T09:00:00Z"
+  hiding = report_of(["{ann}\n{each("", "\n")}From nobody\n{last_attempt}", bob])
+  expect summary(hiding) == "{found}\nhidden_message"
+  expect read(hiding, now, is_unfinished: true) == read(hiding, now)
+  expect summary(report_of(["From nobody", ann])) == "hidden_message\ndamaged"
+  expect summary(hiding.replace("message/delivery-status", "text/plain")) == "not_a_report"
+  unparted = "multipart/report; report-type=delivery-status{each("", "; boundary=B")}"
+  expect summary(hiding.replace("message/delivery-status", unparted)) == "hidden_message\ndamaged"
+  expect summary(report_of([ann, each(">From us", " From us", "From: us"), bob]))
+    == "{found}\nbob@x soft 4.4.7 2026-03-02T09:00:00Z"
+}

@@ -1322,7 +1322,7 @@ table Failing  | status: Str                                   | then: Str {
 // A report that names ann more than once, so that another of her failures may now stand for her.
 type OldReport { first: (Day, Failing), second: (Day, Failing), has_id: Bool, flaw: Flaw }
 
-type Flaw = sound | first_in_header
+type Flaw = sound | first_in_header | second_hidden
 
 fn failure_of_ann(day: Int, status: Str) -> Text {
   "Final-Recipient: ann@x\nLast-Attempt-Date: {day} Mar 2001\nAction: failed\nStatus: {status}\n"
@@ -1339,6 +1339,7 @@ fn OldReport.entry(self, id: Int, is_as_then: Bool) -> Text {
   match @flaw {
     :sound => "{header}\n{first}\n{second}\n"
     :first_in_header => "{header}{if is_as_then { "" } else { first }}\n{second}\n"
+    :second_hidden => "{header}\n{first}\n{if is_as_then { "" } else { "From x y\n" }}\n{second}\n"
   }
 }
 
