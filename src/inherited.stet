@@ -50,6 +50,27 @@ pub fn Counted.of(history: History) -> Counted {
 
   var counted = Counted { reset_at: history.released_at, bounces: Set() }
   for index, step in history.steps {
+    invariant counted.reset_at
+      == if index > 0 and history.steps[0].event.attempt.outcome == :delivered {
+        history.steps[0].event.attempt.at
+      } else {
+        history.released_at
+      }
+
+    invariant every bounce in counted.bounces {
+      any i in 0..index {
+        history.steps[i].event.attempt == bounce.attempt
+          and history.steps[i].event.message.id == bounce.id
+      }
+    }
+
+    invariant every i in 0..index {
+      history.steps[i].event.attempt.outcome == :delivered or counted.bounces.has(Bounce {
+        attempt: history.steps[i].event.attempt,
+        id: history.steps[i].event.message.id,
+      })
+    }
+
     attempt = step.event.attempt
     if index == 0 and attempt.outcome == :delivered {
       counted.reset_at = attempt.at
