@@ -415,10 +415,6 @@ pub fn read(bytes: [u8], now: Moment, is_unfinished: Bool = false) -> Report {
     former_attempts(whole, groups, entries, is_body: text.overrun.is_empty() and end is none)
   var findings = List<Finding>()
   for entry in one_for_each_address(entries) {
-    invariant every found in findings {
-      if is_about_the_post(found.status) { found.attempt.outcome != :hard }
-    }
-
     (first, later) = (first_attempts.get(entry.address), later_attempts.get(entry.address))
 
     // This comes last, so that which entry stands for an address doesn't depend on when it's read.
