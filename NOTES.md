@@ -1,11 +1,11 @@
 # Notes
 
 ## Open question
-- What should mending do where an earlier version has already counted the hidden message? It recorded
-  that bounce under the date and Message-ID of the report that hid it, and that stays as recorded.
-  The same mailbox counts nothing twice. But nothing in a mended one says where the message was
-  hidden, so it then counts under its own date too, against rule 5. Guessing from its neighbours
-  could drop real bounces, so README.md says to release the address or start new states.
+- What should mending do where an earlier version has already counted the hidden message? It
+  recorded that bounce under the date and Message-ID of the report that hid it, and that stays as
+  recorded. The same mailbox counts nothing twice. But nothing in a mended one says where the
+  message was hidden, so it then counts under its own date too, against rule 5. Guessing from its
+  neighbours could drop real bounces, so README.md says to release the address or start new states.
 
 ## Rules that must always hold
 1. Nobody is suspended or quarantined except by consecutive hard bounces that all fall within the
@@ -28,6 +28,8 @@
 13. Right after a prune, `list` shows only subscribers, and every address that it lost has been
     printed.
 14. Each recipient in a report is read, or else the report is listed as skipped.
+15. What an earlier version recorded stays as recorded, and feeding the same mailbox again counts
+    none of it twice.
 
 ## Other rules
 - Any bounce can lead to retry or backoff. A soft one interrupts a run of hard ones.
@@ -86,8 +88,8 @@
   A date in the past is believed, however old.
 - Two reports on a recipient are the same if they have the same time, outcome and Message-ID (or
   none), whichever mailbox they're in.
-- A message with an X-IMAP field is a folder's own data, wherever it is, unless it's a report, even a
-  damaged one. It's neither numbered nor listed.
+- A message with an X-IMAP field is a folder's own data, wherever it is, unless it's a report, even
+  a damaged one. It's neither numbered nor listed.
 - A message is cited by its mailbox, its position there when it was first read, and its Message-ID.
   Only the first 998 bytes of an id are kept and compared.
 - A recipient who moves and comes back within one run is reported too. Skipped messages are listed

@@ -158,7 +158,7 @@ ones still took 5.0.0 for hard if its Diagnostic-Code had a 4.x.x code, or a bla
 code. What they recorded stays as it was recorded, and feeding the same mailboxes again counts none
 of it twice. So a full mailbox that's recorded as hard can still be part of a run that suspends an
 address. Release that address, or have every message judged anew by feeding the mailboxes to a new
-file of states.
+file of states. A report or a recipient that an earlier version missed counts when it's fed again.
 
 ## Limits
 - Reports aren't authenticated, so anyone who can put mail in these mailboxes can move a recipient.
@@ -182,6 +182,8 @@ file of states.
 - Each report counts by itself, so one mailing can suspend an alias with three dead members.
 - Old dates are believed, so a server that dates every attempt 1970 puts them all within the window.
 - Only ASCII case is ignored. Other letters' case, or a domain in Punycode, makes another recipient.
+- Recipients are only looked for in a report's status parts, and not in its other parts or after its
+  closing boundary. One whose lines are indented isn't counted, and the report is listed as damaged.
 - A report needs no MIME boundaries. If one without them is read while it's written just up to an
   empty line inside it, it can count twice.
 
@@ -269,9 +271,9 @@ releases between them but no prune:
   no outcomes adds no address. That a message of warnings has no outcomes is only tested.
 
 **Proved of states from an earlier version:** upgrading them leaves everyone's steps, state and
-count as they were. A report is taken as counted by the first versions just if it's a bounce that
-they had recorded, or one that's no later than the delivery that they had. That goes by how they
-judged the message, and working that out is only tested.
+count as they were, and the times that prunes kept. A report is taken as counted by an earlier
+version just if it's a bounce that it had recorded, or one that's no later than the delivery or
+release that it had. That goes by how it read the message, and working that out is only tested.
 
 **Checked each time the states are read:** steps are in order and none is repeated, a delivery leads
 to active, a bounce goes at most one state up and a soft one not past backoff. The count is at most
@@ -285,6 +287,8 @@ checked.
   Message-ID in each. That includes folded fields, comments, a Diagnostic-Code of several lines, an
   attached returned message and reports that are cut short. The reports in samples/ are hand-written
   in the shapes that five servers use, and weren't captured from real ones.
+- That each recipient is read or else their report is listed, with empty lines missing, lines of
+  spaces, indented fields or a mail program's own fields.
 - Finding the address in a line of subscribers or an argument of `release`, refusing other lines,
   and keeping the first line of a repeated address.
 - The wording of `update`'s report, which is compared in full with a simple model's, and of what the
@@ -298,4 +302,5 @@ checked.
 A run holds all the states in memory. 1.2 million reports on 200,000 recipients took 12 s and 1 GB.
 On those states, `due` took 2 s for 800,000 lines, and `release` took 2 s for 20,000 addresses.
 `prune` took 2 s to forget half of them. A forgotten address takes about 50 bytes in the file.
-States from the first versions grow once, by about half, to remember what those counted.
+States from an earlier version grow once, by about half, to remember what it counted. Those from
+the first versions about double.
