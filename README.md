@@ -161,31 +161,56 @@ address. Release that address, or have every message judged anew by feeding the 
 file of states. A report or a recipient that an earlier version missed counts when it's fed again.
 
 ## Limits
+
+### Who ends up where
 - Reports aren't authenticated, so anyone who can put mail in these mailboxes can move a recipient.
-- A full mailbox or a policy is only known by its code, and can be quarantined without one. A reply
-  like `552 Mailbox full` stays hard, and the Diagnostic-Code matters only with the status 5.0.0.
-- Soft bounces alone can put a live address in backoff, and one between hard bounces keeps a dead
-  address there.
 - The default window suspends nobody on a monthly list, and a suspended address is only quarantined
   if it's still sent mail.
 - A probe only quarantines if it makes 4 hard bounces within the window. On a weekly list with the
   default window, the first one does. If it comes too late for that, the waits soon outgrow the
   window, and a dead address stays suspended and is probed every 160 days.
-- `due` doesn't know what you've sent, so a subscriber stays due until `update` records a bounce.
-- A new file of states has none of your releases or prunes, so old bounces count there again.
-- `prune` doesn't erase an address from the file, only its reports. It can't tell an export that's
-  cut short from a whole one, and feeding the mailboxes again doesn't undo it.
-- The window isn't saved, so give it on every run. Mending a wrong one (`1m` is a minute) takes a
-  new file of states.
+- The window isn't saved, and mending a wrong one (`1m` is a minute) takes a new file of states. One
+  late report that's fed with another window can move an address a long way, up or down.
+- Soft bounces alone can put a live address in backoff, and one between hard bounces keeps a dead
+  address there.
+- A full mailbox or a policy is only known by its code, and can be quarantined without one. A reply
+  like `552 Mailbox full` stays hard, and the Diagnostic-Code matters only with the status 5.0.0.
 - "relayed" and "expanded" are deliveries, since many live addresses get no other. So a dead address
   behind a relay that accepts its mail and bounces it later never passes retry.
 - Each report counts by itself, so one mailing can suspend an alias with three dead members.
-- Old dates are believed, so a server that dates every attempt 1970 puts them all within the window.
+- An Original-Recipient that's the list's alias, or is oddly spelled, takes the subscriber's
+  bounces.
 - Only ASCII case is ignored. Other letters' case, or a domain in Punycode, makes another recipient.
+- Old dates are believed, so a server that dates every attempt 1970 puts them all within the window.
+
+### Mail that's missed
+- Bounces in free text never count. They're listed as other mail.
+- A report that begins with `>>From `, or has a header of over about 1 MB, is listed as other mail
+  too. With such a header and an X-IMAP field, it isn't listed at all.
+- A message can be lost with no notice if it comes after a report that's cut off, has no sound
+  separator, or is hidden in other mail.
+- A status part after 10,000 parts, or a recipient whose lines end in CR alone, can be missed with
+  no notice.
 - Recipients are only looked for in a report's status parts, and not in its other parts or after its
   closing boundary. One whose lines are indented isn't counted, and the report is listed as damaged.
+- A line of spaces between a recipient's Action and their address loses the bounce. The report is
+  listed, and the exit code is 1.
+
+### Mail that counts when it shouldn't
+- A status part that's forwarded inline counts as a new report.
+- A report that you've deleted in a mail program counts until the mailbox is compacted.
 - A report needs no MIME boundaries. If one without them is read while it's written just up to an
   empty line inside it, it can count twice.
+- A few odd reports that the first version recorded count again, such as one whose Message-ID is
+  over 998 bytes.
+- Mending a mailbox may count once more a hidden bounce that an earlier version recorded.
+- A new file of states has none of your releases or prunes, so old bounces count there again.
+
+### Subscribers
+- `due` doesn't know what you've sent, so a subscriber stays due until `update` records a bounce.
+- `#1 Fan <ann@x>` is a comment, so `due` leaves her out and `prune` forgets her.
+- `prune` doesn't erase an address from the file, only its reports. It can't tell an export that's
+  cut short from a whole one, and feeding the mailboxes again doesn't undo it.
 
 ## What's proved, and what's tested
 The proofs cover what's decided, once the reports and the subscribers' addresses have been read.
