@@ -1583,3 +1583,203 @@ test "a report of any shape counts as itself, and mending what it hides loses or
     }
   })
 }
+
+test "each way of giving a recipient and a time is read, in a mailbox with CR LF" with scenarios {
+  forwarded = mail("m1", 2, "home@x\nOriginal-Recipient: rfc822; Ann@X", "5.1.1")
+  attempted = mail(
+    "m2",
+    3,
+    "bob+news@x\nOriginal-Recipient: rfc822; bob+2Bnews@x",
+    "5.1.1\nLast-Attempt-Date: 3 Mar 2001 08:30:00 +0100",
+  )
+  undated = mail("m3", 4, "cy@x", "5.1.1")
+    .replace("Date: 4 Mar 2001 09:00:00 +0000\n", "")
+    .replace("dns; mx\n", "dns; mx\nArrival-Date: 4 Mar 2001 07:00:00 +0000\n")
+  encoded = """
+    {Separator.dated.line}
+    Date: 5 Mar 2001 09:00:00 +0000
+    Message-ID: <m4@mx>
+    Content-Type: message/global-delivery-status
+    Content-Transfer-Encoding: base64
+
+    {codec.base64("Final-Recipient: utf-8; Zo\\x\{EB}@x\nAction: failed\nStatus: 4.4.7\n")}
+
+
+    """
+  passed_on = also(
+    mail("m5", 6, "di@x", "2.0.0").replace("delivered", "relayed"),
+    "ed@x",
+    "expanded",
+    "2.0.0",
+  )
+  reply = "{Separator.dated.line}\nMessage-ID: <m6@mx>\nSubject: Out of office\n\nAway\n\n"
+  mailbox = forwarded + attempted + undated + encoded + passed_on + reply
+  with_tool(() => {
+    write_file("in", mailbox.replace("\n", "\r\n"))
+    expect run_command("update states in") == CommandResult {
+      stdout: """
+        ann@x: active -> retry, count 1
+          active -> retry: a hard bounce
+            2001-03-02T09:00:00Z hard bounce 5.1.1, in #1 <m1@mx>
+
+        bob+news@x: active -> retry, count 1
+          active -> retry: a hard bounce
+            2001-03-03T07:30:00Z hard bounce 5.1.1, in #2 <m2@mx>
+
+        cy@x: active -> retry, count 1
+          active -> retry: a hard bounce
+            2001-03-04T07:00:00Z hard bounce 5.1.1, in #3 <m3@mx>
+
+        zoë@x: active -> retry, count 0
+          active -> retry: a soft bounce
+            2001-03-05T09:00:00Z soft bounce 4.4.7, in #4 <m4@mx>
+
+        skipped in #6 <m6@mx>: it isn't a delivery status report
+        6 messages read, 4 recipients moved
+
+        """,
+    }
+
+    expect run_command("list states").stdout
+      == "ann@x\tretry\t1\nbob+news@x\tretry\t1\ncy@x\tretry\t1\n"
+        + "di@x\tactive\t0\ned@x\tactive\t0\nzoë@x\tretry\t0\n"
+  })
+}
+
+test "each report that can't be used is listed with its reason" with scenarios {
+  second_part = "--B\nContent-Type: message/delivery-status\n\n--B--"
+  mailbox = mail("m1", 2, "ann", "5.1.1")
+    + mail("m2", 3, "bob@x", "5.1.1").replace("failed", "delivered")
+    + mail("m3", 4, "cy@x", "5.1.1").replace("4 Mar 2001 09:00:00 +0000", "never")
+    + mail("m4", 5, "di@x", "5.1.1").replace("Mar 2001", "Mar 2999")
+    + also(mail("m5", 6, "ed@x", "5.1.1").replace("--B--", second_part), "fay@x", "failed", "5.1.1")
+  with_tool(() => {
+    write_file("in", mailbox)
+    expect run_command("update states in") == CommandResult {
+      exit_code: 1,
+      stdout: """
+        ed@x: active -> retry, count 1
+          active -> retry: a hard bounce
+            2001-03-06T09:00:00Z hard bounce 5.1.1, in #5 <m5@mx>
+
+        skipped in #1 <m1@mx>: a recipient has no usable address
+        skipped in #2 <m2@mx>: a recipient's action or status is missing or makes no sense
+        skipped in #3 <m3@mx>: a recipient's outcome has no readable date
+        skipped in #4 <m4@mx>: a recipient's outcome is dated in the future
+        skipped in #5 <m5@mx>: only the first of its status parts was read
+        5 messages read, 1 recipient moved
+
+        """,
+      stderr: "bounce-ladder: some reports were skipped\n",
+    }
+  })
+}
+
+test "a window that's set includes its end, and not a second more" with scenarios {
+  mailbox = report_on("m1", 2, "ann 5.1.1,bob 5.1.1")
+    + mail("m2", 9, "ann@x", "5.1.1")
+    + mail("m3", 9, "bob@x", "5.1.1").replace("09:00:00", "09:00:01")
+  with_tool(() => {
+    write_file("in", mailbox)
+    expect run_command("update states in --window 7d").exit_code == 0
+    expect run_command("list states").stdout == "ann@x\tbackoff\t2\nbob@x\tretry\t1\n"
+  })
+}
+
+test "a subscriber is found among parentheses that are open, closed or quoted" with scenarios {
+  lines = """
+    gus@x (Ann <ann@x>
+    "Bob :(" <bob@x>
+    Cat (HR) :( <cat@x> (work
+    Dan (was ann@x) <dan@x>
+    ann@x
+    """
+  with_readers(() => {
+    expect run_command("due states - --held --at 2001-03-02T09:00:00Z", input: lines).stdout == """
+      gus@x\tquarantined\tnever
+      bob@x\tretry\t2001-03-06T21:00:00Z
+      cat@x\tbackoff\t2001-03-07T09:00:00Z
+      dan@x\tbackoff\t2001-03-09T09:00:00Z
+
+      """
+  })
+}
+
+// What an earlier version had counted, as the states keep it: one hard bounce.
+fn counted_bounce(id: Str, day: Int) -> Text {
+  attempt = `{"at":"2001-03-` + day.zero_pad(2) + `T09:00:00.000Z","outcome":"hard"}`
+  `{"bounces":[{"attempt":` + attempt + `,"id":"` + id + `@mx"}]}`
+}
+
+test "states of version 5 keep what each earlier one counted, under the names that they have on disk"
+    with scenarios {
+  ann = `"ann@x":{"steps":[` + old_step("m1", 2, "hard", "5.7.1", "retry") + `],"count":1}`
+  bob = `"bob@x":{"steps":[` + old_step("m2", 3, "hard", "5.0.0", "retry") + `],"count":1}`
+  (first, second) = (counted_bounce("m1", 2), counted_bounce("m2", 3))
+  states = `{"stet_version":5,"recipients":{`
+    + ann
+    + ","
+    + bob
+    + "},"
+    + `"inherited":{"ann@x":{"first":`
+    + first
+    + `,"later":`
+    + first
+    + "},"
+    + `"bob@x":{"later":`
+    + second
+    + "}},"
+    + `"forgotten_up_to":{"cy@x":"2001-03-04T09:00:00.000Z"}}`
+    + "\n"
+  counted = mail("m1", 2, "ann@x", "5.7.1")
+    + mail("m2", 3, "bob@x", over_quota)
+    + mail("m3", 4, "cy@x", "5.1.1")
+  with_tool(() => {
+    write_file("states", states)
+    write_file("in", counted)
+    expect run_command("update states in").stdout == "3 messages read, 0 recipients moved\n"
+    expect read_file("states") == states
+
+    write_file("in", counted + mail("m4", 5, "cy@x", "5.1.1"))
+    expect run_command("update states in") == CommandResult {
+      stdout: """
+        cy@x: active -> retry, count 1
+          active -> retry: a hard bounce
+            2001-03-05T09:00:00Z hard bounce 5.1.1, in #4 <m4@mx>
+
+        4 messages read, 1 recipient moved
+
+        """,
+    }
+  })
+}
+
+test "states of version 3 keep their releases, and what version 1 counted" with scenarios {
+  ann = `"ann@x":{"steps":[` + old_step("m1", 2, "hard", "5.7.1", "retry") + `],"count":1}`
+  bob = `"bob@x":{"steps":[],"count":0,"released_by_hand_at":"2001-03-03T09:00:00.000Z"}`
+  states = `{"stet_version":3,"recipients":{`
+    + ann
+    + ","
+    + bob
+    + "},"
+    + `"inherited":{"ann@x":`
+    + counted_bounce("m1", 2)
+    + "}}\n"
+  mailbox = mail("m1", 2, "ann@x", "5.7.1")
+    + mail("m2", 3, "bob@x", "5.1.1")
+    + mail("m3", 4, "bob@x", "5.1.1")
+  with_tool(() => {
+    write_file("states", states)
+    write_file("in", mailbox)
+    expect run_command("update states in") == CommandResult {
+      stdout: """
+        bob@x: active -> retry, count 1
+          active -> retry: a hard bounce
+            2001-03-04T09:00:00Z hard bounce 5.1.1, in #3 <m3@mx>
+
+        3 messages read, 1 recipient moved
+
+        """,
+    }
+  })
+}
