@@ -1,6 +1,8 @@
 // Reads a delivery status notification (RFC 3464, or RFC 6533 for international addresses).
 import zone
 import extra/mime
+import ./addresses
+import ./comments { without_comments }
 import ./inherited { Former }
 import ./ladder { Attempt, Outcome }
 import ./status_fields
@@ -81,29 +83,6 @@ fn verdict_of(action: Str, status: Str) -> Verdict? {
   if verdict == :hard and is_refusal(status) { :soft } else { verdict }
 }
 
-// Puts a space in place of each comment. Comments nest, and don't begin in a quoted string. In
-// both, a backslash escapes a character.
-pub fn without_comments(value: Str) -> Text {
-  var kept = "", depth = 0, is_in_quotes = false, is_escaped = false
-  for c in value.chars {
-    was_in_comment = depth > 0
-    match c {
-      _ if is_escaped => is_escaped = false
-      '\\' if depth > 0 or is_in_quotes => is_escaped = true
-      '"' if depth == 0 => is_in_quotes = not is_in_quotes
-      '(' if not is_in_quotes => depth += 1
-      ')' if depth > 0 => depth -= 1
-      else => {}
-    }
-
-    if not was_in_comment {
-      kept.push_char(if depth > 0 { ' ' } else { c })
-    }
-  }
-
-  kept
-}
-
 // A value's first word that isn't in a comment, in lower case.
 fn first_word(value: [u8]) -> Text {
   (without_comments(value.utf8_lossy()).words().first() else "").lower_ascii()
@@ -179,25 +158,6 @@ fn unescaped(address: Str) -> Text? {
   text + rest
 }
 
-const around_an_address = ascii_set(" \t<>:\"")
-
-// mime would take all but the last for a person's name. A route, as in <@relay:ann@x>, isn't one.
-pub fn names_several_addresses(written: Str) -> Bool {
-  words = written.split_in(around_an_address).filter(word => word.has('@') and word[0] != '@')
-  words.any(word => not word.equals_no_case_ascii(words[0]))
-}
-
-// The one spelling by which the states know an address.
-pub fn parse_address(written: Str) -> Text? {
-  if names_several_addresses(written) { return none }
-  mailboxes = mime.parse_mailboxes_strict(written) catch _ { return none }
-  [mailbox] = mailboxes else return none
-  (user, some(domain)) = mailbox.address.cut_last('@') else return none
-  if user.is_empty() or domain.is_empty() or domain.has(' ') { return none }
-  if mailbox.address.chars.any(c => c.is_unsafe_to_print() or c == '\t') { return none }
-  mailbox.address.lower_ascii()
-}
-
 // Reads a field such as "rfc822; <Ann@example.com>".
 fn address_in(fields: mime.Headers, name: Str) -> Text? {
   value = without_comments(try (try fields.get(name)).utf8())
@@ -209,7 +169,7 @@ fn address_in(fields: mime.Headers, name: Str) -> Text? {
     else => return none
   }
 
-  parse_address(written)
+  addresses.parse(written)
 }
 
 // Whether `written` is `address` in SMTP's xtext (RFC 3461), which has +2B for a plus sign.

@@ -1,6 +1,7 @@
 // Reads the file of subscribers.
 import unicode
-import ./dsn
+import ./addresses
+import ./comments { without_comments }
 
 // `address` is spelled as in the states. `line` is as it was written, in whatever encoding.
 pub data Subscriber { address: Text, line: List<u8> }
@@ -59,14 +60,14 @@ fn without_unclosed_in_name(line: Str) -> Text? {
 }
 
 fn address_outside_comments(line: Str) -> Text? {
-  written = dsn.without_comments(line)
-  if dsn.names_several_addresses(written) { return none }
+  written = without_comments(line)
+  if addresses.names_several_addresses(written) { return none }
   spelling = match written.trim().strip_suffix(">") {
     some(named) => (try named.cut_last('<').1).trim()
     none => written.trim()
   }
 
-  if is_only_an_address(spelling) { dsn.parse_address(spelling) } else { none }
+  if is_only_an_address(spelling) { addresses.parse(spelling) } else { none }
 }
 
 // Reads "ann@example.com" or "Ann Lee <ann@example.com>". An unclosed parenthesis begins a comment

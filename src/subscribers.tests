@@ -1,4 +1,5 @@
 import unicode
+import ./dsn
 
 fn lines_in(file: [u8]) -> Text {
   parse(file).map(subscriber => subscriber.line.utf8_lossy()).join("|")
@@ -95,7 +96,7 @@ fn spelled(picks: [u8]) -> Text {
 }
 
 test "any address in the states can be named as it's listed" (picks: List<u8>) {
-  address = dsn.parse_address(each(spelled(picks), "<{spelled(picks)}>")) else return
+  address = addresses.parse(each(spelled(picks), "<{spelled(picks)}>")) else return
   expect address_named(each(copy address, address.upper_ascii())) == address
 }
 
