@@ -5,6 +5,7 @@ import ./addresses
 import ./comments { without_comments }
 import ./inherited { Former }
 import ./ladder { Attempt, Outcome }
+import ./old_rules
 import ./status_fields
 
 // Why a message, or one recipient in it, can't be counted.
@@ -36,21 +37,21 @@ pub data Report { message_id: MessageId, findings: List<Finding>, problems: List
 pub const clock_slack = 24h
 
 // What a report can say of a recipient, from the worst to the mildest.
-table Verdict | outcome: Outcome? {
-  hard        | :hard
-  soft        | :soft
-  warning     | none
-  delivered   | :delivered
+pub table Verdict | outcome: Outcome? {
+  hard            | :hard
+  soft            | :soft
+  warning         | none
+  delivered       | :delivered
 }
 
 // Whether this status is for a full mailbox, a message that's too large or a policy. Those refuse
 // the post, and don't show that the address is dead.
-fn is_refusal(status: Str) -> Bool {
+pub fn is_refusal(status: Str) -> Bool {
   status is "5.2.2" | "5.2.3" | "5.3.4" or status.starts_with("5.7.")
 }
 
 // `class` is the first digit of the status.
-table verdict_by_class(action: Str, class: u8?) -> Verdict? {
+pub table verdict_by_class(action: Str, class: u8?) -> Verdict? {
   "failed"                               | some('5')         => :hard
   "failed"                               | some('4')         => :soft
   "delayed"                              | _                 => :warning
@@ -102,13 +103,8 @@ fn status_in(fields: mime.Headers) -> Text {
 
 const in_a_word = ascii_set_where(c => c.is_digit() or c.is_letter() or c == '.')
 
-// Earlier versions judged some reports differently. That's how their states have a report, so it's
-// how to tell whether they've counted it. The first went by the class alone, and took a warning for
-// a soft bounce. Later ones took no 4.x.x from a Diagnostic-Code.
-type Rules = current | first | later
-
 // The code in a Diagnostic-Code that begins like "smtp; 550-5.7.1 Blocked", if it's a soft one.
-fn diagnosed_soft_code(fields: mime.Headers, rules: Rules) -> Text? {
+pub fn diagnosed_soft_code(fields: mime.Headers) -> Text? {
   field =
     try fields.fields().first_where(field => field.name.equals_no_case_ascii("diagnostic-code"))
   value = field.value.trim().split('\n').map(line => line.trim()).join(" ")  // A fold is one space.
@@ -117,8 +113,7 @@ fn diagnosed_soft_code(fields: mime.Headers, rules: Rules) -> Text? {
   if not kind.equals_no_case_ascii("smtp") or reply.size < 4 { return none }
   if reply[..3].parse_digits(10) is none or reply[3] is not ' ' | '-' { return none }
   code = (try reply[4..reply.skip(4, in_a_word)].utf8()).trim_suffix(".")
-  is_soft = is_refusal(code) or (code.starts_with("4") and rules == :current)
-  if is_code(code) and is_soft { code } else { none }
+  if is_code(code) and (code.starts_with("4") or is_refusal(code)) { code } else { none }
 }
 
 // Some servers give 5.0.0 for every failure, and leave the reason to the Diagnostic-Code.
@@ -126,23 +121,22 @@ fn explained(status: Str, soft_code: Text?) -> Text {
   if status == "5.0.0" and soft_code is some(code) { code } else { status }
 }
 
-fn Rules.judge(self, action: Str, status: Str, soft_code: Text?) -> Verdict? {
-  if self != :first { return verdict_of(action, explained(status, soft_code)) }
-  verdict = try verdict_by_class(action, status.bytes.first())
-  if verdict == :warning { :soft } else { verdict }
-}
-
-// A status that's garbled or repeated can't decide the outcome, but it can still contradict it.
-fn verdict_in(fields: mime.Headers, soft_code: Text?, rules: Rules) -> Verdict? {
+// What `judge` makes of the action and the status. A status that's garbled or repeated can't decide
+// the outcome, but it can still contradict it.
+pub fn agreed_verdict(fields: mime.Headers, judge: fn(Str, Str) -> Verdict?) -> Verdict? {
   action = first_word(fields.get("action") else [])
-  verdict = try rules.judge(action, status_in(fields), soft_code)
+  verdict = try judge(action, status_in(fields))
   for value in fields.get_all("status") {
     status = first_word(value)
     class = status.bytes.first() else continue
-    if class.is_digit() and rules.judge(action, status, soft_code) != verdict { return none }
+    if class.is_digit() and judge(action, status) != verdict { return none }
   }
 
   verdict
+}
+
+pub fn verdict_in(fields: mime.Headers, soft_code: Text?) -> Verdict? {
+  agreed_verdict(fields, (action, status) => verdict_of(action, explained(status, soft_code)))
 }
 
 // Decodes RFC 6533's escapes, as in zo\x{EB}, which are how an address is written in 7-bit mail.
@@ -179,7 +173,7 @@ fn is_xtext_of(written: Str, address: Str) -> Bool {
 }
 
 // The original recipient is the one on the list. The final one may be where it forwards to.
-fn recipient_in(fields: mime.Headers) -> Text? {
+pub fn recipient_in(fields: mime.Headers) -> Text? {
   final = address_in(fields, "final-recipient")
   original = address_in(fields, "original-recipient") else return final
   if final is some(address) and is_xtext_of(original, address) { final } else { original }
@@ -199,34 +193,45 @@ fn id_in(headers: mime.Headers) -> MessageId {
 
 const once_for_each_recipient: List<Text> = ["final-recipient", "original-recipient", "action"]
 
+// If recipients have run together, there's no telling whose outcome is whose.
+pub fn has_run_together(fields: mime.Headers) -> Bool {
+  once_for_each_recipient.any(name => fields.get_all(name).size > 1)
+}
+
+pub fn attempt_time_in(fields: mime.Headers, report_time: Moment?) -> Moment? {
+  time_in(fields, "last-attempt-date") else report_time
+}
+
 // What one recipient's fields say. `is_explained` is whether the Diagnostic-Code gave the status.
-data Entry { address: Text, at: Moment, verdict: Verdict, status: Text, is_explained: Bool }
+pub data Entry {
+  address: Text,
+  at: Moment,
+  verdict: Verdict,
+  status: Text = "",
+  is_explained: Bool = false,
+}
 
-fn read_recipient(fields: mime.Headers, report_time: Moment?, rules: Rules) -> Entry {
-  claim if succeeds and rules == :current and is_about_the_post(result.status) {
-    result.verdict != :hard
-  }
+fn read_recipient(fields: mime.Headers, report_time: Moment?) -> Entry {
+  claim if succeeds and is_about_the_post(result.status) { result.verdict != :hard }
 
-  // If recipients have run together, there's no telling whose outcome is whose.
-  if once_for_each_recipient.any(name => fields.get_all(name).size > 1) { fail Problem.damaged }
-
+  if has_run_together(fields) { fail Problem.damaged }
   address = recipient_in(fields) else fail Problem.no_address
-  soft_code = diagnosed_soft_code(fields, rules)
-  verdict = verdict_in(fields, soft_code, rules) else fail Problem.no_outcome
-  at = time_in(fields, "last-attempt-date") else report_time else fail Problem.no_time
+  soft_code = diagnosed_soft_code(fields)
+  verdict = verdict_in(fields, soft_code) else fail Problem.no_outcome
+  at = attempt_time_in(fields, report_time) else fail Problem.no_time
   stated = status_in(fields)
   status = explained(stated, soft_code)
   Entry { address, at, verdict, status, is_explained: status != stated }
 }
 
-fn Entry.attempt(self) -> Attempt? { Attempt { at: @at, outcome: try @verdict.outcome } }
+pub fn Entry.attempt(self) -> Attempt? { Attempt { at: @at, outcome: try @verdict.outcome } }
 
 fn is_about_a_recipient(fields: mime.Headers) -> Bool {
   once_for_each_recipient.any(name => fields.get(name) is not none)
 }
 
 // Attached messages aren't searched, since a report that's returned or forwarded is old news.
-fn status_parts(part: mime.Part) -> List<mime.Part> {
+pub fn status_parts(part: mime.Part) -> List<mime.Part> {
   if part.headers.content_type() is "message/delivery-status" | "message/global-delivery-status" {
     return [part]
   }
@@ -262,7 +267,7 @@ fn status_text(
 
 // An alias can put one address in a report several times. The mildest verdict stands for them all.
 // Of deliveries that's the latest, since it resets the most. Of others it's the first listed.
-fn one_for_each_address(take entries: List<Entry>) -> List<Entry> {
+pub fn one_for_each_address(take entries: List<Entry>) -> List<Entry> {
   claim every entry in result { (old entries).has(entry) }
 
   entries.sort_by(entry => {
@@ -274,38 +279,8 @@ fn one_for_each_address(take entries: List<Entry>) -> List<Entry> {
   entries
 }
 
-fn report_time_in(message: mime.Part, groups: [mime.Headers]) -> Moment? {
+pub fn report_time_in(message: mime.Part, groups: [mime.Headers]) -> Moment? {
   time_in(message.headers, "date") else time_in(try groups.first(), "arrival-date")
-}
-
-fn Rules.attempts(self, message: mime.Part, groups: [mime.Headers]) -> Map<Text, Attempt> {
-  report_time = report_time_in(message, groups)
-  entries = groups.filter_map(fields => read_recipient(fields, report_time, self) catch _ { none })
-  Map.of_pairs(
-    one_for_each_address(entries).filter_map(entry => (entry.address, try entry.attempt()))
-  )
-}
-
-// The attempt that the first and the later versions found for each address, unless they read this
-// report as it's read today. Its time may differ too, since another of the address's entries may
-// have stood for it. They read all of the status part's body and no more, and `is_body` is whether
-// `groups` are from just that.
-fn former_attempts(
-  message: mime.Part,
-  groups: [mime.Headers],
-  entries: [Entry],
-  is_body: Bool,
-) -> (Map<Text, Attempt>, Map<Text, Attempt>) {
-  if not is_body
-      or entries.any(entry => entry.is_explained)
-      or groups.any(fields => fields.get_all("status").size > 1) {
-    body = status_parts(message).first()?.decoded_body_lossy() else []
-    as_then = status_fields.former_groups(body)
-    return (Rules.first.attempts(message, as_then), Rules.later.attempts(message, as_then))
-  }
-
-  may_differ = entries.any(entry => entry.verdict == :warning or is_refusal(entry.status))
-  (if may_differ { Rules.first.attempts(message, groups) } else { Map() }, Map())
 }
 
 // A separator that the mailbox's reader passed over leaves the next message after this one's end.
@@ -366,13 +341,17 @@ pub fn read(bytes: [u8], now: Moment, is_unfinished: Bool = false) -> Report {
     }
 
     if not is_about_a_recipient(fields) { continue }
-    entries.push(read_recipient(fields, report_time, :current)) catch problem {
+    entries.push(read_recipient(fields, report_time)) catch problem {
       problems.push_unique(problem)
     }
   }
 
-  (first_attempts, later_attempts) =
-    former_attempts(whole, groups, entries, is_body: text.overrun.is_empty() and end is none)
+  (first_attempts, later_attempts) = old_rules.former_attempts(
+    whole,
+    groups,
+    entries,
+    is_body: text.overrun.is_empty() and end is none,
+  )
   var findings = List<Finding>()
   for entry in one_for_each_address(entries) {
     (first, later) = (first_attempts.get(entry.address), later_attempts.get(entry.address))

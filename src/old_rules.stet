@@ -1,0 +1,79 @@
+// Reads a report as earlier versions did. That's how their states have it, so it's how to tell
+// whether they've counted it. A version here is one of the file of states, which is now at 5.
+import extra/mime
+import ./dsn { Entry, Verdict }
+import ./ladder { Attempt }
+import ./status_fields
+
+// Version 1 went by the status's class alone, and took a warning for a soft bounce.
+fn verdict_in_v1(fields: mime.Headers) -> Verdict? {
+  dsn.agreed_verdict(fields, (action, status) => {
+    verdict = try dsn.verdict_by_class(action, status.bytes.first())
+    if verdict == :warning { :soft } else { verdict }
+  })
+}
+
+// Versions 2 to 4 took a refusal's code from a Diagnostic-Code, but no 4.x.x.
+fn verdict_in_v2_to_v4(fields: mime.Headers) -> Verdict? {
+  code = dsn.diagnosed_soft_code(fields)
+  dsn.verdict_in(fields, if code is some(found) and dsn.is_refusal(found) { code } else { none })
+}
+
+// The attempt that a version found for each address. Its time may differ from today's too, since
+// another of the address's entries may have stood for it.
+fn attempts(
+  message: mime.Part,
+  groups: [mime.Headers],
+  verdict_in: fn(mime.Headers) -> Verdict?,
+) -> Map<Text, Attempt> {
+  report_time = dsn.report_time_in(message, groups)
+  found = groups.filter_map(fields => {
+    if dsn.has_run_together(fields) { return none }
+    Entry {
+      address: try dsn.recipient_in(fields),
+      verdict: try verdict_in(fields),
+      at: try dsn.attempt_time_in(fields, report_time),
+    }
+  })
+
+  Map.of_pairs(
+    dsn.one_for_each_address(found).filter_map(entry => (entry.address, try entry.attempt()))
+  )
+}
+
+// Whether versions 2 to 4 found just today's entries in the same text. All that they read otherwise
+// is a Diagnostic-Code, where they took fewer codes and none that isn't taken today. So they differ
+// only where it gives today's status. `today` shows that, unless the new status contradicts a
+// second Status and so leaves the recipient with no entry.
+fn is_same_in_v2_to_v4(groups: [mime.Headers], today: [Entry]) -> Bool {
+  not today.any(entry => entry.is_explained)
+    and not groups.any(fields => fields.get_all("status").size > 1)
+}
+
+// Whether version 1 did too, given that those did. With one Status and no help from a
+// Diagnostic-Code, it understood the same entries, and judged only these two kinds otherwise.
+fn is_also_same_in_v1(today: [Entry]) -> Bool {
+  not today.any(entry => entry.verdict == :warning or dsn.is_refusal(entry.status))
+}
+
+// The attempts that version 1, and versions 2 to 4, found in a report. Reading it again is slow, so
+// a map is left empty if it would only repeat `today`, the entries that were read from `groups`.
+// They all read the status part's whole body and no more. `is_body` is whether today's text is
+// that.
+pub fn former_attempts(
+  message: mime.Part,
+  groups: [mime.Headers],
+  today: [Entry],
+  is_body: Bool,
+) -> (Map<Text, Attempt>, Map<Text, Attempt>) {
+  if is_body and is_same_in_v2_to_v4(groups, today) {
+    if is_also_same_in_v1(today) { return (Map(), Map()) }
+
+    // Version 1's groups differed from these only in the Diagnostic-Code, which it never read.
+    return (attempts(message, groups, verdict_in_v1), Map())
+  }
+
+  body = dsn.status_parts(message).first()?.decoded_body_lossy() else []
+  old_groups = status_fields.former_groups(body)
+  (attempts(message, old_groups, verdict_in_v1), attempts(message, old_groups, verdict_in_v2_to_v4))
+}
