@@ -5,8 +5,9 @@ import extra/mbox
 import ./dsn
 import ./history { Citation, Event }
 import ./inherited { Reading }
+import ./problems { Problem }
 
-pub data Skipped { message: Citation, problem: dsn.Problem }
+pub data Skipped { message: Citation, problem: Problem }
 
 pub data Batch {
   events: Map<Text, List<Reading>> = Map(),

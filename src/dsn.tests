@@ -1,5 +1,7 @@
 import codec
 import time
+import ./ladder { Outcome }
+import ./verdicts { Verdict }
 
 const now = time.parse("2026-03-10T00:00:00Z") else panic("a bad date")
 

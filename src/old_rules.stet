@@ -1,22 +1,24 @@
 // Reads a report as earlier versions did. That's how their states have it, so it's how to tell
 // whether they've counted it. A version here is one of the file of states, which is now at 5.
 import extra/mime
-import ./dsn { Entry, Verdict }
+import ./dsn
 import ./ladder { Attempt }
+import ./recipient_fields { Entry, one_for_each_address }
 import ./status_fields
+import ./verdicts { Verdict, is_refusal }
 
 // Version 1 went by the status's class alone, and took a warning for a soft bounce.
 fn verdict_in_v1(fields: mime.Headers) -> Verdict? {
-  dsn.agreed_verdict(fields, (action, status) => {
-    verdict = try dsn.verdict_by_class(action, status.bytes.first())
+  verdicts.agreed_verdict(fields, (action, status) => {
+    verdict = try verdicts.verdict_by_class(action, status.bytes.first())
     if verdict == :warning { :soft } else { verdict }
   })
 }
 
 // Versions 2 to 4 took a refusal's code from a Diagnostic-Code, but no 4.x.x.
 fn verdict_in_v2_to_v4(fields: mime.Headers) -> Verdict? {
-  code = dsn.diagnosed_soft_code(fields)
-  dsn.verdict_in(fields, if code is some(found) and dsn.is_refusal(found) { code } else { none })
+  code = verdicts.diagnosed_soft_code(fields)
+  verdicts.verdict_in(fields, if code is some(found) and is_refusal(found) { code } else { none })
 }
 
 // The attempt that a version found for each address. Its time may differ from today's too, since
@@ -26,18 +28,18 @@ fn attempts(
   groups: [mime.Headers],
   verdict_in: fn(mime.Headers) -> Verdict?,
 ) -> Map<Text, Attempt> {
-  report_time = dsn.report_time_in(message, groups)
+  report_time = recipient_fields.report_time_in(message, groups)
   found = groups.filter_map(fields => {
-    if dsn.has_run_together(fields) { return none }
+    if recipient_fields.has_run_together(fields) { return none }
     Entry {
-      address: try dsn.recipient_in(fields),
+      address: try recipient_fields.recipient_in(fields),
       verdict: try verdict_in(fields),
-      at: try dsn.attempt_time_in(fields, report_time),
+      at: try recipient_fields.attempt_time_in(fields, report_time),
     }
   })
 
   Map.of_pairs(
-    dsn.one_for_each_address(found).filter_map(entry => (entry.address, try entry.attempt()))
+    one_for_each_address(found).filter_map(entry => (entry.address, try entry.attempt()))
   )
 }
 
@@ -53,7 +55,7 @@ fn is_same_in_v2_to_v4(groups: [mime.Headers], today: [Entry]) -> Bool {
 // Whether version 1 did too, given that those did. With one Status and no help from a
 // Diagnostic-Code, it understood the same entries, and judged only these two kinds otherwise.
 fn is_also_same_in_v1(today: [Entry]) -> Bool {
-  not today.any(entry => entry.verdict == :warning or dsn.is_refusal(entry.status))
+  not today.any(entry => entry.verdict == :warning or is_refusal(entry.status))
 }
 
 // The attempts that version 1, and versions 2 to 4, found in a report. Reading it again is slow, so
