@@ -2,7 +2,8 @@
 import extra/mime
 import ./inherited { Former }
 import ./ladder { Attempt }
-import ./old_rules
+import ./old_rules { OldFindings }
+import ./outline { Outline, is_report }
 import ./problems { Problem }
 import ./recipient_fields { Entry, is_about_a_recipient, one_for_each_address, read_recipient }
 import ./status_fields
@@ -30,93 +31,27 @@ fn id_in(headers: mime.Headers) -> MessageId {
   id.first_bytes(max_id_bytes)
 }
 
-// Attached messages aren't searched, since a report that's returned or forwarded is old news.
-pub fn status_parts(part: mime.Part) -> List<mime.Part> {
-  if part.headers.content_type() is "message/delivery-status" | "message/global-delivery-status" {
-    return [part]
-  }
-
-  if part.is_multipart { part.parts.flat_map(inner => status_parts(inner)) } else { [] }
+// What's wrong with a report as a whole, whatever its recipients' own fields say.
+fn problems_of(outline: Outline, names_anyone: Bool) -> List<Problem> {
+  var problems = List<Problem>()
+  if outline.may_hide_a_message { problems.push(:hidden_message) }
+  if not names_anyone { return problems + [Problem.damaged] }
+  if outline.has_several_parts { problems.push(:several_parts) }
+  if status_fields.has_indented_recipient(outline.status_text) { problems.push(:damaged) }
+  problems
 }
 
-fn is_report(message: mime.Part) -> Bool {
-  not status_parts(message).is_empty()
-    or (message.headers.param_lossy("content-type", "report-type") else "").lower_ascii()
-      .ends_with("delivery-status")
-}
-
-// A status part's text. `overrun` is the start of it, if mime took that for the part's header.
-data StatusText { overrun: List<u8>, body: List<u8> }
-
-fn status_text(
-  bytes: [u8],
-  message: mime.Part,
-  parts: [mime.Part],
-  is_cut_short: Bool,
-) -> StatusText? {
-  part = try parts.first()
-
-  // A report that's still being written could read differently next time, and so count twice.
-  if is_cut_short and part.end == message.end { return none }
-  header = bytes[part.start..part.body_start]
-  StatusText {
-    overrun: status_fields.taken_for_header(header, is_whole_message: not message.is_multipart),
-    body: part.decoded_body_strict() catch _ { return none },
-  }
-}
-
-// A separator that the mailbox's reader passed over leaves the next message after this one's end.
-fn may_hide_a_message(message: mime.Part) -> Bool {
-  if not message.is_multipart { return false }
-  end_of_parts = message.parts.last()?.end else message.body_start
-  var is_closed = false
-  for line in message.body[end_of_parts - message.body_start..].split('\n') {
-    if is_closed and line.starts_with("From ") { return true }
-    if line.starts_with("--") and line.trim_end().ends_with("--") { is_closed = true }
+fn read_entries(
+  header: mime.Headers,
+  groups: [mime.Headers],
+  edit problems: List<Problem>,
+) -> List<Entry> {
+  claim every entry in result {
+    not is_about_the_post(entry.status) or entry.verdict != :hard
   }
 
-  false
-}
-
-// `is_unfinished` is whether the mailbox stops in the middle of this message's entry. That's the
-// only sign of a missing end in a message that has no boundaries.
-pub fn read(bytes: [u8], now: Moment, is_unfinished: Bool = false) -> Report {
-  // Whatever the message, nobody gets a hard bounce that's cited as a refusal of the post.
-  claim every found in result.findings {
-    if is_about_the_post(found.status) { found.attempt.outcome != :hard }
-  }
-
-  (whole, flaws) = mime.parse(bytes, mime.Limits {})
-  if not is_report(whole) {
-    return Report { message_id: id_in(whole.headers), findings: [], problems: [:not_a_report] }
-  }
-
-  // With no boundary to end it, a report ends at any line that could be a separator.
-  end = if whole.parts.is_empty() { bytes.find_bytes("\nFrom ") } else { none }
-  above = end.map(at => mime.parse(bytes[..at + 1], mime.Limits {}).0)
-  message = above else whole
-  is_cut_short = if message.is_multipart {
-    flaws.has(:missing_final_boundary)
-  } else {
-    is_unfinished and end is none
-  }
-
-  message_id = id_in(message.headers)
-  parts = status_parts(message)
-  var entries = List<Entry>(), problems = List<Problem>()
-  if end is not none or may_hide_a_message(message) { problems.push(:hidden_message) }
-  text = status_text(bytes, message, parts, is_cut_short)
-    else return Report { message_id, findings: [], problems: problems + [Problem.damaged] }
-
-  whole_text = text.overrun + text.body
-  groups = status_fields.groups(whole_text)
-  if not groups.any(is_about_a_recipient) {
-    return Report { message_id, findings: [], problems: problems + [Problem.damaged] }
-  }
-
-  report_time = recipient_fields.report_time_in(message, groups)
-  if parts.size > 1 { problems.push(:several_parts) }
-  if status_fields.has_indented_recipient(whole_text) { problems.push(:damaged) }
+  report_time = recipient_fields.report_time_in(header, groups)
+  var entries = List<Entry>()
   for fields in groups {
     invariant every entry in entries {
       not is_about_the_post(entry.status) or entry.verdict != :hard
@@ -128,30 +63,64 @@ pub fn read(bytes: [u8], now: Moment, is_unfinished: Bool = false) -> Report {
     }
   }
 
-  (first_attempts, later_attempts) = old_rules.former_attempts(
-    whole,
-    groups,
-    entries,
-    is_body: text.overrun.is_empty() and end is none,
-  )
-  var findings = List<Finding>()
-  for entry in one_for_each_address(entries) {
-    (first, later) = (first_attempts.get(entry.address), later_attempts.get(entry.address))
+  entries
+}
 
-    // This comes last, so that which entry stands for an address doesn't depend on when it's read.
-    // A warning's report is listed just when earlier versions listed it.
-    at = if entry.verdict == :warning and first is some(listed) { listed.at } else { entry.at }
-    if at > now + clock_slack {
-      problems.push_unique(:in_the_future)
-    } else if entry.attempt() is some(attempt) {
-      findings.push(Finding {
-        address: entry.address,
-        attempt,
-        status: entry.status,
-        former: Former { first: first else attempt, later: later else attempt },
-      })
+fn is_in_the_future(entry: Entry, old_findings: OldFindings, now: Moment) -> Bool {
+  // A warning never counts, so its time only decides whether its report is listed. That goes by the
+  // entry that stood for the address in version 1, so that the same reports are listed as then.
+  at = if entry.verdict == :warning { old_findings.time_in_v1(entry.address) } else { none }
+  (at else entry.at) > now + clock_slack
+}
+
+fn findings_in(
+  take entries: List<Entry>,
+  old_findings: OldFindings,
+  now: Moment,
+  edit problems: List<Problem>,
+) -> List<Finding> {
+  claim every found in result {
+    any entry in old entries {
+      entry.status == found.status and entry.attempt() == found.attempt
     }
   }
 
+  var findings = List<Finding>()
+  for entry in one_for_each_address(entries) {
+    // This comes last, so that which entry stands for an address doesn't depend on when it's read.
+    if is_in_the_future(entry, old_findings, now) {
+      problems.push_unique(:in_the_future)
+    } else if entry.attempt() is some(attempt) {
+      former = old_findings.attempts_on(entry.address, today: attempt)
+      findings.push(Finding { address: entry.address, attempt, status: entry.status, former })
+    }
+  }
+
+  findings
+}
+
+// `is_unfinished` is whether the mailbox stops in the middle of this message's entry. That's the
+// only sign of a missing end in a message that has no boundaries.
+pub fn read(bytes: [u8], now: Moment, is_unfinished: Bool = false) -> Report {
+  // Whatever the message, nobody gets a hard bounce that's cited as a refusal of the post.
+  claim every found in result.findings {
+    if is_about_the_post(found.status) { found.attempt.outcome != :hard }
+  }
+
+  (message, flaws) = mime.parse(bytes, mime.Limits {})
+  if not is_report(message) {
+    return Report { message_id: id_in(message.headers), findings: [], problems: [:not_a_report] }
+  }
+
+  outline = Outline.of(bytes, message, flaws, is_unfinished)
+  message_id = id_in(outline.header())
+  groups = status_fields.groups(outline.status_text)
+  names_anyone = groups.any(is_about_a_recipient)
+  var problems = problems_of(outline, names_anyone)
+  if not names_anyone { return Report { message_id, findings: [], problems } }
+
+  entries = read_entries(outline.header(), groups, edit problems)
+  old_findings = OldFindings.of(outline, groups, entries)
+  findings = findings_in(entries, old_findings, now, edit problems)
   Report { message_id, findings, problems }
 }

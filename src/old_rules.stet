@@ -1,8 +1,9 @@
 // Reads a report as earlier versions did. That's how their states have it, so it's how to tell
 // whether they've counted it. A version here is one of the file of states, which is now at 5.
 import extra/mime
-import ./dsn
+import ./inherited { Former }
 import ./ladder { Attempt }
+import ./outline { Outline, status_parts }
 import ./recipient_fields { Entry, one_for_each_address }
 import ./status_fields
 import ./verdicts { Verdict, is_refusal }
@@ -28,7 +29,7 @@ fn attempts(
   groups: [mime.Headers],
   verdict_in: fn(mime.Headers) -> Verdict?,
 ) -> Map<Text, Attempt> {
-  report_time = recipient_fields.report_time_in(message, groups)
+  report_time = recipient_fields.report_time_in(message.headers, groups)
   found = groups.filter_map(fields => {
     if recipient_fields.has_run_together(fields) { return none }
     Entry {
@@ -58,24 +59,33 @@ fn is_also_same_in_v1(today: [Entry]) -> Bool {
   not today.any(entry => entry.verdict == :warning or is_refusal(entry.status))
 }
 
-// The attempts that version 1, and versions 2 to 4, found in a report. Reading it again is slow, so
-// a map is left empty if it would only repeat `today`, the entries that were read from `groups`.
-// They all read the status part's whole body and no more. `is_body` is whether today's text is
-// that.
-pub fn former_attempts(
-  message: mime.Part,
-  groups: [mime.Headers],
-  today: [Entry],
-  is_body: Bool,
-) -> (Map<Text, Attempt>, Map<Text, Attempt>) {
-  if is_body and is_same_in_v2_to_v4(groups, today) {
-    if is_also_same_in_v1(today) { return (Map(), Map()) }
+// What earlier versions found in one report, by address. Reading it again is slow, so a map is left
+// empty if it would only repeat what's found today.
+pub type OldFindings { v1: Map<Text, Attempt> = Map(), v2_to_v4: Map<Text, Attempt> = Map() }
+
+// `groups` and `today` are from today's reading of the outline's text.
+pub fn OldFindings.of(outline: Outline, groups: [mime.Headers], today: [Entry]) -> OldFindings {
+  message = outline.whole
+
+  // They all read the status part's whole body and no more, so no shortcut holds for other text.
+  if outline.is_just_the_body and is_same_in_v2_to_v4(groups, today) {
+    if is_also_same_in_v1(today) { return OldFindings {} }
 
     // Version 1's groups differed from these only in the Diagnostic-Code, which it never read.
-    return (attempts(message, groups, verdict_in_v1), Map())
+    return OldFindings { v1: attempts(message, groups, verdict_in_v1) }
   }
 
-  body = dsn.status_parts(message).first()?.decoded_body_lossy() else []
+  body = status_parts(message).first()?.decoded_body_lossy() else []
   old_groups = status_fields.former_groups(body)
-  (attempts(message, old_groups, verdict_in_v1), attempts(message, old_groups, verdict_in_v2_to_v4))
+  OldFindings {
+    v1: attempts(message, old_groups, verdict_in_v1),
+    v2_to_v4: attempts(message, old_groups, verdict_in_v2_to_v4),
+  }
+}
+
+pub fn OldFindings.time_in_v1(self, address: Text) -> Moment? { @v1.get(address)?.at }
+
+// Today's attempt stands in for that of a version that found the same, or found none.
+pub fn OldFindings.attempts_on(self, address: Text, today: Attempt) -> Former {
+  Former { first: @v1.get(address) else today, later: @v2_to_v4.get(address) else today }
 }

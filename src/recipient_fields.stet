@@ -53,8 +53,8 @@ fn time_in(fields: mime.Headers, name: Str) -> Moment? {
   parsed.moment()
 }
 
-pub fn report_time_in(message: mime.Part, groups: [mime.Headers]) -> Moment? {
-  time_in(message.headers, "date") else time_in(try groups.first(), "arrival-date")
+pub fn report_time_in(header: mime.Headers, groups: [mime.Headers]) -> Moment? {
+  time_in(header, "date") else time_in(try groups.first(), "arrival-date")
 }
 
 pub fn attempt_time_in(fields: mime.Headers, report_time: Moment?) -> Moment? {

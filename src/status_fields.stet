@@ -70,9 +70,10 @@ fn grouped(all_lines: [[u8]]) -> List<Headers> {
     // A line of spaces may be a fold, or may be meant as an empty line.
     for index, lines in section.split_where(line => line.trim().is_empty()) {
       fields = parse_paragraph(lines)
+      if fields.raw.is_empty() { continue }
       is_used = recipient_names.any(name => has(fields, name))
         or detail_names.any(name => has(fields, name))
-      if fields.raw.is_empty() or not (is_used or found.is_empty()) { continue }
+      if not (is_used or found.is_empty()) { continue }
       if edit found.last() is some(above) and carries_on(above, fields, index > 0) {
         above = Headers.parse(above.raw + fields.raw)
       } else {
