@@ -4,24 +4,24 @@ import system
 import extra/mbox
 import ./dsn
 import ./history { Citation, Event }
-import ./inherited { Reading }
+import ./old_counts { Reading }
 import ./problems { Problem }
 
 pub data Skipped { message: Citation, problem: Problem }
 
 pub data Batch {
-  events: Map<Text, List<Reading>> = Map(),
+  readings: Map<Text, List<Reading>> = Map(),
   skipped: List<Skipped> = [],
   message_count: Int = 0,
 }
 
-spec fn Batch.events_of(self, address: Text) -> [Reading] { @events.get(address) else [] }
+spec fn Batch.readings_of(self, address: Text) -> [Reading] { @readings.get(address) else [] }
 
-spec fn events_in(findings: [dsn.Finding], address: Text, message: Citation) -> [Reading] {
+spec fn readings_in(findings: [dsn.Finding], address: Text, message: Citation) -> [Reading] {
   own = findings.filter(found => found.address == address)
   own.map(found => {
     event = Event { attempt: found.attempt, status: found.status, message }
-    Reading { event, former: found.former }
+    Reading { event, before_v5: found.before_v5 }
   })
 }
 
@@ -30,12 +30,12 @@ fn Batch.add(edit self, report: dsn.Report, mailbox: Str, number: Int) {
 
   // Each finding is filed under its own address and cites this message, and no problem is dropped.
   claim every address: Text {
-    @events_of(address)
-      == (old self).events_of(address) + events_in(report.findings, address, cited)
+    @readings_of(address)
+      == (old self).readings_of(address) + readings_in(report.findings, address, cited)
   }
 
   // A message that has only delay warnings has no findings, and so names nobody to the states.
-  claim if report.findings.is_empty() { identical(@events, old @events) }
+  claim if report.findings.is_empty() { identical(@readings, old @readings) }
 
   claim @skipped
     == old @skipped + report.problems.map(problem => Skipped { message: cited, problem })
@@ -45,12 +45,12 @@ fn Batch.add(edit self, report: dsn.Report, mailbox: Str, number: Int) {
   for problem in report.problems { @skipped.push(Skipped { message, problem }) }
   for at, found in report.findings {
     invariant every address: Text {
-      @events_of(address)
-        == (old self).events_of(address) + events_in(report.findings[..at], address, cited)
+      @readings_of(address)
+        == (old self).readings_of(address) + readings_in(report.findings[..at], address, cited)
     }
 
     event = Event { attempt: found.attempt, status: found.status, message }
-    @events.get_or_insert(found.address, []).push(Reading { event, former: found.former })
+    @readings.get_or_insert(found.address, []).push(Reading { event, before_v5: found.before_v5 })
   }
 }
 

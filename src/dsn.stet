@@ -1,7 +1,7 @@
 // Reads a delivery status notification (RFC 3464, or RFC 6533 for international addresses).
 import extra/mime
-import ./inherited { Former }
 import ./ladder { Attempt }
+import ./old_counts { AttemptsBeforeV5 }
 import ./old_rules { OldFindings }
 import ./outline { Outline, is_report }
 import ./problems { Problem }
@@ -9,9 +9,9 @@ import ./recipient_fields { Entry, is_about_a_recipient, one_for_each_address, r
 import ./status_fields
 import ./verdicts { is_about_the_post }
 
-// `status` is a code such as 5.1.1, or empty if the report has none. `former` has the attempts
+// `status` is a code such as 5.1.1, or empty if the report has none. `before_v5` has the attempts
 // that earlier versions found for this address in the same report, or else `attempt`.
-pub data Finding { address: Text, attempt: Attempt, status: Text, former: Former }
+pub data Finding { address: Text, attempt: Attempt, status: Text, before_v5: AttemptsBeforeV5 }
 
 // An id is kept for every recipient in its report, so it's limited to RFC 5322's longest line.
 const max_id_bytes = 998
@@ -91,8 +91,8 @@ fn findings_in(
     if is_in_the_future(entry, old_findings, now) {
       problems.push_unique(:in_the_future)
     } else if entry.attempt() is some(attempt) {
-      former = old_findings.attempts_on(entry.address, today: attempt)
-      findings.push(Finding { address: entry.address, attempt, status: entry.status, former })
+      before_v5 = old_findings.attempts_on(entry.address, today: attempt)
+      findings.push(Finding { address: entry.address, attempt, status: entry.status, before_v5 })
     }
   }
 

@@ -584,7 +584,7 @@ test "a finding says what earlier versions found, whichever entries stood for th
   } else {
     former = standing(entries.map(((day, saying)) => (day, saying.former)))
     expect found?.attempt == attempt
-    expect found?.former.first == attempt.map(today => former else today)
+    expect found?.before_v5.v1 == attempt.map(today => former else today)
   }
 }
 

@@ -30,9 +30,9 @@ claim before save_states(_, _, saved) {
 claim never uses files except [files.read, save_states]
 
 // The run is on the mail that was read, with the window that was asked for.
-claim before Roster.record(_, events, window) {
+claim before Roster.record(_, readings, window) {
   last read_mailboxes returned mail
-    and identical(events, mail.events)
+    and identical(readings, mail.readings)
     and last cli.read<Command>(_, _, _, _, _) returned :update(_, _, settings)
     and window == settings.window
 }
@@ -239,7 +239,7 @@ fn update(states: cli.File, mailboxes: [cli.File], window: Window) -> u8 {
     Roster.new()
   }
 
-  changes = recipients.record(mail.events, window)
+  changes = recipients.record(mail.readings, window)
 
   // The report goes first. Once a change is saved, no later run would mention it.
   print_report(changes, mail)

@@ -1,8 +1,8 @@
 // Reads a report as earlier versions did. That's how their states have it, so it's how to tell
 // whether they've counted it. A version here is one of the file of states, which is now at 5.
 import extra/mime
-import ./inherited { Former }
 import ./ladder { Attempt }
+import ./old_counts { AttemptsBeforeV5 }
 import ./outline { Outline, status_parts }
 import ./recipient_fields { Entry, one_for_each_address }
 import ./status_fields
@@ -76,7 +76,7 @@ pub fn OldFindings.of(outline: Outline, groups: [mime.Headers], today: [Entry]) 
   }
 
   body = status_parts(message).first()?.decoded_body_lossy() else []
-  old_groups = status_fields.former_groups(body)
+  old_groups = status_fields.groups_before_v5(body)
   OldFindings {
     v1: attempts(message, old_groups, verdict_in_v1),
     v2_to_v4: attempts(message, old_groups, verdict_in_v2_to_v4),
@@ -86,6 +86,6 @@ pub fn OldFindings.of(outline: Outline, groups: [mime.Headers], today: [Entry]) 
 pub fn OldFindings.time_in_v1(self, address: Text) -> Moment? { @v1.get(address)?.at }
 
 // Today's attempt stands in for that of a version that found the same, or found none.
-pub fn OldFindings.attempts_on(self, address: Text, today: Attempt) -> Former {
-  Former { first: @v1.get(address) else today, later: @v2_to_v4.get(address) else today }
+pub fn OldFindings.attempts_on(self, address: Text, today: Attempt) -> AttemptsBeforeV5 {
+  AttemptsBeforeV5 { v1: @v1.get(address) else today, v2_to_v4: @v2_to_v4.get(address) else today }
 }

@@ -3,14 +3,14 @@ import json { Json }
 import ./history {
   Change, Event, History, accounts_for, has_nothing_after, is_just_released, is_update,
 }
-import ./inherited { Counted, Inherited, Reading, later_of, was_counted }
+import ./old_counts { CountedBeforeV5, CountedByOneVersion, Reading, later_time, was_counted }
 import ./ladder { Attempt, State, Window }
 
 // `recipients` has no default, so that some other JSON file isn't taken for an empty roster.
-// `inherited` is empty unless an earlier version began these states.
+// `counted_before_v5` is empty unless an earlier version began these states.
 pub type Roster {
   pub readonly recipients: Map<Text, History>,
-  inherited: Map<Text, Inherited>,
+  counted_before_v5: Map<Text, CountedBeforeV5>,
   // For each address that was ever forgotten, the time of the latest report or release that went
   // with it. The mailboxes may still hold those reports, and they mustn't count again.
   forgotten_up_to: Map<Text, Moment>,
@@ -25,30 +25,41 @@ Roster is Json {
     claim identical(result.recipients, old.recipients)
     claim identical(result.forgotten_up_to, old.forgotten_up_to)
     claim every address: Text, reading: Reading {
-      is_inherited(result.inherited, address, reading)
-        == (is_counted(old.inherited, address, reading.event, reading.former.first)
+      is_counted_before_v5(result.counted_before_v5, address, reading)
+        == (is_counted_by_one_version(
+          old.counted_by_v1, address, reading.event, reading.before_v5.v1,
+        )
           or (old.recipients.get(address) is some(history)
-            and was_counted(history, reading.event, reading.former.later)))
+            and was_counted(history, reading.event, reading.before_v5.v2_to_v4)))
     }
 
-    var inherited = Map<Text, Inherited>()
-    for address, first in old.inherited { inherited[address] = Inherited { first, later: none } }
+    var counted = Map<Text, CountedBeforeV5>()
+    for address, v1 in old.counted_by_v1 {
+      counted[address] = CountedBeforeV5 { v1, v2_to_v4: none }
+    }
+
     for address, recipient in old.recipients {
-      inherited[address] = Inherited {
-        first: old.inherited.get(address),
-        later: Counted.of(recipient),
+      counted[address] = CountedBeforeV5 {
+        v1: old.counted_by_v1.get(address),
+        v2_to_v4: CountedByOneVersion.of(recipient),
       }
     }
 
-    Roster { recipients: old.recipients, inherited, forgotten_up_to: old.forgotten_up_to }
+    Roster {
+      recipients: old.recipients,
+      counted_before_v5: counted,
+      forgotten_up_to: old.forgotten_up_to,
+    }
   }
+
+  counted_before_v5 as "inherited"
 }
 
 // The states as they were saved while a 4.x.x behind 5.0.0 was hard, and some reports were split
 // into other fields than they are today.
 type RosterV4 {
   recipients: Map<Text, History>,
-  inherited: Map<Text, Counted>,
+  counted_by_v1: Map<Text, CountedByOneVersion>,
   forgotten_up_to: Map<Text, Moment>,
 }
 
@@ -56,30 +67,40 @@ RosterV4 is Json {
   version = 4
 
   fn upgrade(take old: RosterV3) -> RosterV4 {
-    claim identical(result.recipients, old.recipients), identical(result.inherited, old.inherited)
+    claim identical(result.recipients, old.recipients),
+      identical(result.counted_by_v1, old.counted_by_v1)
     claim result.forgotten_up_to.is_empty()
 
-    RosterV4 { recipients: old.recipients, inherited: old.inherited, forgotten_up_to: Map() }
+    RosterV4 {
+      recipients: old.recipients,
+      counted_by_v1: old.counted_by_v1,
+      forgotten_up_to: Map(),
+    }
   }
+
+  counted_by_v1 as "inherited"
 }
 
 // The states as they were saved before anyone could be forgotten. The program that wrote those has
 // to refuse today's, or it would count the forgotten reports again.
-type RosterV3 { recipients: Map<Text, History>, inherited: Map<Text, Counted> }
+type RosterV3 { recipients: Map<Text, History>, counted_by_v1: Map<Text, CountedByOneVersion> }
 
 RosterV3 is Json {
   version = 3
 
   fn upgrade(take old: RosterV2) -> RosterV3 {
-    claim identical(result.recipients, old.recipients), identical(result.inherited, old.inherited)
+    claim identical(result.recipients, old.recipients),
+      identical(result.counted_by_v1, old.counted_by_v1)
 
-    RosterV3 { recipients: old.recipients, inherited: old.inherited }
+    RosterV3 { recipients: old.recipients, counted_by_v1: old.counted_by_v1 }
   }
+
+  counted_by_v1 as "inherited"
 }
 
 // The states as they were saved before there were releases. The program that wrote those has to
 // refuse today's, or it would drop the releases and count the old bounces again.
-type RosterV2 { recipients: Map<Text, History>, inherited: Map<Text, Counted> }
+type RosterV2 { recipients: Map<Text, History>, counted_by_v1: Map<Text, CountedByOneVersion> }
 
 RosterV2 is Json {
   version = 2
@@ -87,15 +108,21 @@ RosterV2 is Json {
   fn upgrade(take old: RosterV1) -> RosterV2 {
     // What was recorded stays, and just the bounces that it accounts for will be passed over.
     claim identical(result.recipients, old.recipients)
-    claim every address: Text, event: Event, then: Attempt {
-      is_counted(result.inherited, address, event, then)
-        == (old.recipients.get(address) is some(history) and was_counted(history, event, then))
+    claim every address: Text, event: Event, v1_attempt: Attempt {
+      is_counted_by_one_version(result.counted_by_v1, address, event, v1_attempt)
+        == (old.recipients.get(address) is some(history)
+          and was_counted(history, event, v1_attempt))
     }
 
-    var inherited = Map<Text, Counted>()
-    for address, recipient in old.recipients { inherited[address] = Counted.of(recipient) }
-    RosterV2 { recipients: old.recipients, inherited }
+    var counted = Map<Text, CountedByOneVersion>()
+    for address, recipient in old.recipients {
+      counted[address] = CountedByOneVersion.of(recipient)
+    }
+
+    RosterV2 { recipients: old.recipients, counted_by_v1: counted }
   }
+
+  counted_by_v1 as "inherited"
 }
 
 // The states as they were saved while every 5.x.x was hard, and a warning was a soft bounce.
@@ -104,9 +131,11 @@ type RosterV1 { recipients: Map<Text, History> }
 RosterV1 is Json
 
 pub fn Roster.new() -> Roster {
-  claim result.recipients.is_empty(), result.inherited.is_empty(), result.forgotten_up_to.is_empty()
+  claim result.recipients.is_empty(),
+    result.counted_before_v5.is_empty(),
+    result.forgotten_up_to.is_empty()
 
-  Roster { recipients: Map(), inherited: Map(), forgotten_up_to: Map() }
+  Roster { recipients: Map(), counted_before_v5: Map(), forgotten_up_to: Map() }
 }
 
 pub fn Roster.decode(saved: [u8]) -> Roster { json.decode_saved<Roster>(saved) }
@@ -117,29 +146,33 @@ spec fn Roster.history_of(self, address: Text) -> History {
   @recipients.get(address) else History.new()
 }
 
-spec fn is_counted(
-  counted: Map<Text, Counted>,
+spec fn is_counted_by_one_version(
+  counted: Map<Text, CountedByOneVersion>,
   address: Text,
   event: Event,
-  then: Attempt,
+  old_attempt: Attempt,
 ) -> Bool {
-  counted.get(address) is some(known) and known.has(event, then)
+  counted.get(address) is some(known) and known.has(event, old_attempt)
 }
 
-spec fn is_inherited(inherited: Map<Text, Inherited>, address: Text, reading: Reading) -> Bool {
-  inherited.get(address) is some(known) and known.has(reading)
+spec fn is_counted_before_v5(
+  counted: Map<Text, CountedBeforeV5>,
+  address: Text,
+  reading: Reading,
+) -> Bool {
+  counted.get(address) is some(known) and known.has(reading)
 }
 
 spec fn Roster.is_forgotten(self, address: Text, reading: Reading) -> Bool {
   at = @forgotten_up_to.get(address) else return false
-  (today, first, later) = (reading.event.attempt, reading.former.first, reading.former.later)
+  (today, v1, v2_to_v4) = (reading.event.attempt, reading.before_v5.v1, reading.before_v5.v2_to_v4)
   today.at <= at
-    or (first.at <= at and today.outcome != :delivered and first.outcome != :delivered)
-    or (later.at <= at and today.outcome != :delivered and later.outcome != :delivered)
+    or (v1.at <= at and today.outcome != :delivered and v1.outcome != :delivered)
+    or (v2_to_v4.at <= at and today.outcome != :delivered and v2_to_v4.outcome != :delivered)
 }
 
 spec fn Roster.passes_over(self, address: Text, reading: Reading) -> Bool {
-  is_inherited(@inherited, address, reading) or @is_forgotten(address, reading)
+  is_counted_before_v5(@counted_before_v5, address, reading) or @is_forgotten(address, reading)
 }
 
 // The events of those readings that earlier versions haven't counted, and that weren't forgotten.
@@ -152,7 +185,7 @@ fn Roster.uncounted(self, address: Text, readings: [Reading]) -> List<Event> {
   }
 
   readings
-    .filter(reading => not (@inherited.get(address) is some(known) and known.has(reading)))
+    .filter(reading => not (@counted_before_v5.get(address) is some(known) and known.has(reading)))
     .filter(reading => not (@forgotten_up_to.get(address) is some(at) and reading.is_up_to(at)))
     .map(reading => reading.event)
 }
@@ -184,45 +217,46 @@ spec fn is_recorded(
 // Each recipient gets their own reports and this window, and nobody else changes or is reported.
 spec fn is_run(
   before: Roster,
-  events: Map<Text, List<Reading>>,
+  mail: Map<Text, List<Reading>>,
   window: Window,
   after: Roster,
   changes: [(Text, Change)],
 ) -> Bool {
-  (every address, readings in events {
+  (every address, readings in mail {
     is_recorded(before, address, readings, window, after.recipients.get(address), changes)
   })
     and (every address: Text {
-      events.has(address) or after.recipients.get(address) == before.recipients.get(address)
+      mail.has(address) or after.recipients.get(address) == before.recipients.get(address)
     })
-    and (every entry in changes { events.has(entry.0) })
+    and (every entry in changes { mail.has(entry.0) })
     and (every i in 1..changes.size { changes[i - 1].0 < changes[i].0 })
 }
 
 // Returns who changed, in order of address.
 pub fn Roster.record(
   edit self,
-  events: Map<Text, List<Reading>>,
+  mail: Map<Text, List<Reading>>,
   window: Window,
 ) -> List<(Text, Change)> {
-  claim is_run(old self, events, window, self, result)
-  claim identical(@inherited, old @inherited), identical(@forgotten_up_to, old @forgotten_up_to)
+  claim is_run(old self, mail, window, self, result)
+  claim identical(@counted_before_v5, old @counted_before_v5),
+    identical(@forgotten_up_to, old @forgotten_up_to)
 
   var changes = List<(Text, Change)>()
-  for address, readings in events {
+  for address, readings in mail {
     invariant every other: Text {
-      (events.has(other) and not _rest.has(other))
+      (mail.has(other) and not _rest.has(other))
         or @recipients.get(other) == (old @recipients).get(other)
     }
 
-    invariant every entry in changes { events.has(entry.0) and not _rest.has(entry.0) }
+    invariant every entry in changes { mail.has(entry.0) and not _rest.has(entry.0) }
     invariant every i in 0..changes.size {
       every j in 0..i { changes[i].0 != changes[j].0 }
     }
 
-    invariant every done, its_events in events {
+    invariant every done, its_readings in mail {
       _rest.has(done)
-        or is_recorded(old self, done, its_events, window, @recipients.get(done), changes)
+        or is_recorded(old self, done, its_readings, window, @recipients.get(done), changes)
     }
 
     own_events = @uncounted(address, readings)
@@ -284,7 +318,8 @@ fn Roster.inactive_among(self, addresses: [Text]) -> List<(Text, State)> {
 pub fn Roster.release(edit self, addresses: [Text], at: Moment) -> List<(Text, State)> {
   claim succeeds == every address in addresses { (old self).can_release(address, at) }
   claim if fails { identical(self, old self) }
-  claim identical(@inherited, old @inherited), identical(@forgotten_up_to, old @forgotten_up_to)
+  claim identical(@counted_before_v5, old @counted_before_v5),
+    identical(@forgotten_up_to, old @forgotten_up_to)
 
   // Just those who are named are released.
   claim if succeeds {
@@ -337,7 +372,7 @@ spec fn Roster.has_time(self, address: Text, at: Moment) -> Bool {
   @forgotten_up_to.get(address) == at
     or (@recipients.get(address) is some(history)
       and (history.released_at == at or history.steps.last()?.event.attempt.at == at))
-    or (@inherited.get(address) is some(known) and known.has_time(at))
+    or (@counted_before_v5.get(address) is some(known) and known.has_time(at))
 }
 
 // Whether `up_to` is late enough that nothing counts again, and no later than it has to be.
@@ -351,8 +386,9 @@ spec fn Roster.is_cutoff(self, address: Text, up_to: Moment?) -> Bool {
 fn Roster.latest(self, address: Text) -> Moment? {
   claim @is_cutoff(address, result)
 
-  recorded = later_of(@recipients.get(address)?.latest(), @inherited.get(address)?.latest())
-  later_of(recorded, @forgotten_up_to.get(address))
+  recorded =
+    later_time(@recipients.get(address)?.latest(), @counted_before_v5.get(address)?.latest())
+  later_time(recorded, @forgotten_up_to.get(address))
 }
 
 // Forgets everyone who isn't subscribed. Returns them and their states, in order of address.
@@ -360,13 +396,13 @@ pub fn Roster.prune(edit self, subscribed: Set<Text>) -> List<(Text, State)> {
   // A subscriber's history stays as it was, and so does which of their reports will count.
   claim every address in subscribed {
     @recipients.get(address) == (old @recipients).get(address)
-      and identical(@inherited.get(address), (old @inherited).get(address))
+      and identical(@counted_before_v5.get(address), (old @counted_before_v5).get(address))
       and @forgotten_up_to.get(address) == (old @forgotten_up_to).get(address)
   }
 
   // Nobody else has a history or a report left.
   claim every address: Text {
-    subscribed.has(address) or not (@recipients.has(address) or @inherited.has(address))
+    subscribed.has(address) or not (@recipients.has(address) or @counted_before_v5.has(address))
   }
 
   // Each address that's lost is returned once, with the state that it had, and no other is.
@@ -416,7 +452,7 @@ pub fn Roster.prune(edit self, subscribed: Set<Text>) -> List<(Text, State)> {
   }
 
   @recipients.retain((address, _) => subscribed.has(address))
-  @inherited.retain((address, _) => subscribed.has(address))
+  @counted_before_v5.retain((address, _) => subscribed.has(address))
   leavers.sort_by(((address, _)) => address[..])
   leavers
 }

@@ -1,11 +1,11 @@
 import ./history { Citation }
-import ./inherited { Former }
 import ./ladder { Outcome }
+import ./old_counts { AttemptsBeforeV5 }
 
 fn on(day: Int, outcome: Outcome) -> Reading {
   attempt = Attempt { at: Moment.epoch() + 24h * day, outcome }
   event = Event { attempt, status: "", message: Citation { id: "", mailbox: "in", number: 1 } }
-  Reading { event, former: Former { first: attempt, later: attempt } }
+  Reading { event, before_v5: AttemptsBeforeV5 { v1: attempt, v2_to_v4: attempt } }
 }
 
 test "any roster that mail leads to is read back as it was saved" (
@@ -13,9 +13,9 @@ test "any roster that mail leads to is read back as it was saved" (
 ) {
   var roster = Roster.new()
   for (mail, window) in runs {
-    var events = Map<Text, List<Reading>>()
-    for (address, event) in mail { events.get_or_insert(address, []).push(event) }
-    _ = roster.record(events, window)
+    var readings = Map<Text, List<Reading>>()
+    for (address, reading) in mail { readings.get_or_insert(address, []).push(reading) }
+    _ = roster.record(readings, window)
     expect Roster.decode(roster.encode()) == roster
     upgraded = Roster.decode(json.encode(RosterV1 { recipients: roster.recipients }))
     expect upgraded.recipients == roster.recipients
@@ -36,7 +36,7 @@ test "states from before there were releases or prunes are read as they were sav
   var history = History.new()
   _ = history.record([on(0, :hard).event], 48h)
   recipients = json.encode(Map.of_pairs([("ann", history)]))
-  counted = json.encode(Counted.of(history))
+  counted = json.encode(CountedByOneVersion.of(history))
   fields = `"recipients":` + recipients + `,"inherited":{"ann":`
   both = `{"first":` + counted + `,"later":` + counted + "}"
   expect Roster.decode(`{"stet_version":` + version + "," + fields + counted + "}}\n").encode()
@@ -77,14 +77,14 @@ test "a release still holds once its address is forgotten" {
   expect roster.listing() == "ann\tretry\t1\n"
 }
 
-test "a forgotten bounce doesn't count at a later time than the first versions gave it" {
+test "a forgotten bounce doesn't count at a later time than version 1 gave it" {
   (outcome, listing) = each((Outcome.soft, ""), (Outcome.delivered, "ann\tactive\t0\n"))
   var earlier = Roster.new()
   earlier.feed("ann", [on(1, :hard)])
   var roster = Roster.decode(json.encode(RosterV1 { recipients: earlier.recipients }))
   _ = roster.prune(Set())
-  expect roster.inherited.is_empty()
-  roster.feed("ann", [Reading { ..on(2, outcome), former: on(1, :hard).former }])
+  expect roster.counted_before_v5.is_empty()
+  roster.feed("ann", [Reading { ..on(2, outcome), before_v5: on(1, :hard).before_v5 }])
   expect roster.listing() == listing
 }
 

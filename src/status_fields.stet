@@ -87,8 +87,8 @@ fn grouped(all_lines: [[u8]]) -> List<Headers> {
 
 pub fn groups(body: [u8]) -> List<Headers> { grouped(with_whole_replies(body.split('\n').list())) }
 
-// The groups that earlier versions found, which is how to tell what their states have counted.
-pub fn former_groups(body: [u8]) -> List<Headers> { grouped(body.split('\n').list()) }
+// The groups that versions 1 to 4 found. To them, a blank line cut off the rest of a reply.
+pub fn groups_before_v5(body: [u8]) -> List<Headers> { grouped(body.split('\n').list()) }
 
 // The end of a status part's header, if that has run on into the report's fields for want of an
 // empty line. A whole message's header may have a Status or an Original-Recipient of its own.
