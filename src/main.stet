@@ -248,8 +248,8 @@ fn update(states: cli.File, mailboxes: [cli.File], window: Window) -> u8 {
 }
 
 fn list(states: cli.File) -> u8 {
-  listing = read_states(states).listing()
-  io.with_stdout(add => add(listing)) catch e {
+  recipients = read_states(states)
+  report.print_list(recipients) catch e {
     fail Failure.write_failed("the list is incomplete: {e.unquoted()}")
   }
 

@@ -1,4 +1,4 @@
-// Words the report of who changed and why, and the lists of who is forgotten, due or held.
+// Words and prints what each command has to say.
 import io
 import printf
 import time
@@ -6,6 +6,7 @@ import ./batch { Batch, Skipped }
 import ./history { Change, Citation, Event, Move }
 import ./ladder { Outcome, State }
 import ./mailing { Hold }
+import ./roster { Roster }
 import ./subscribers { Subscriber }
 
 table describe(outcome: Outcome) -> Str {
@@ -136,3 +137,15 @@ pub fn print_held(held: [Hold]) {
 
   io.with_stdout(add => for hold in held { add(held_line(hold)) })
 }
+
+// A line for each recipient, in order of address: the address, the state and the count.
+pub fn listing(roster: Roster) -> Text {
+  var lines = roster.recipients.map((address, recipient) => {
+    "{address}\t{recipient.state().name}\t{recipient.count}\n"
+  })
+
+  lines.sort()
+  lines.join("")
+}
+
+pub fn print_list(roster: Roster) { io.with_stdout(add => add(listing(roster))) }

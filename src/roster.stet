@@ -336,13 +336,3 @@ pub fn Roster.prune(edit self, subscribed: Set<Text>) -> List<(Text, State)> {
   leavers.sort_by(((address, _)) => address[..])
   leavers
 }
-
-// A line for each recipient, in order of address: the address, the state and the count.
-pub fn Roster.listing(self) -> Text {
-  var lines = @recipients.map((address, recipient) => {
-    "{address}\t{recipient.state().name}\t{recipient.count}\n"
-  })
-
-  lines.sort()
-  lines.join("")
-}

@@ -1,6 +1,7 @@
 import ./history { Citation }
 import ./ladder { Outcome }
 import ./old_counts { AttemptsBeforeV5 }
+import ./report
 
 fn on(day: Int, outcome: Outcome) -> Reading {
   attempt = Attempt { at: Moment.epoch() + 24h * day, outcome }
@@ -28,7 +29,7 @@ test "a run leaves alone whoever its mail doesn't name" {
   _ = roster.record(Map.of_pairs([("cy", [on(0, :hard)]), ("bob", [on(0, :hard)])]), 48h)
   changes = roster.record(Map.of_pairs([("cy", [on(2, :hard)]), ("ann", [on(1, :soft)])]), 48h)
   expect changes.map(((address, _)) => address) == ["ann", "cy"]
-  expect roster.listing() == "ann\tretry\t0\nbob\tretry\t1\ncy\tbackoff\t2\n"
+  expect report.listing(roster) == "ann\tretry\t0\nbob\tretry\t1\ncy\tbackoff\t2\n"
 }
 
 test "states from before there were releases or prunes are read as they were saved" {
@@ -63,7 +64,7 @@ test "only a report that's later than all the forgotten ones brings an address b
   expect roster.prune(Set()) == [("ann", :backoff)]
   roster.feed("ann", [reading])
   roster.feed("ann", [on(1, :hard), on(3, :hard)])
-  expect roster.listing() == listing
+  expect report.listing(roster) == listing
 }
 
 test "a release still holds once its address is forgotten" {
@@ -72,9 +73,9 @@ test "a release still holds once its address is forgotten" {
   _ = roster.release(["ann"], day(5))
   expect roster.prune(Set()) == [("ann", :active)]
   roster.feed("ann", [on(1, :hard), on(4, :hard), on(5, :hard)])
-  expect roster.listing() == ""
+  expect report.listing(roster) == ""
   roster.feed("ann", [on(5, :hard), on(6, :hard)])
-  expect roster.listing() == "ann\tretry\t1\n"
+  expect report.listing(roster) == "ann\tretry\t1\n"
 }
 
 test "a forgotten bounce doesn't count at a later time than version 1 gave it" {
@@ -85,7 +86,7 @@ test "a forgotten bounce doesn't count at a later time than version 1 gave it" {
   _ = roster.prune(Set())
   expect roster.counted_before_v5.is_empty()
   roster.feed("ann", [Reading { ..on(2, outcome), before_v5: on(1, :hard).before_v5 }])
-  expect roster.listing() == listing
+  expect report.listing(roster) == listing
 }
 
 type Person = ann | bob
@@ -128,7 +129,7 @@ test "after any prunes, everyone stands where their later reports alone would pu
       model.feed(address, later.map(((_, reading)) => reading))
     }
 
-    expect roster.listing() == model.listing()
+    expect report.listing(roster) == report.listing(model)
     expect Roster.decode(roster.encode()) == roster
   }
 }
