@@ -1,9 +1,6 @@
-const week: Window = 7 * 24h
+import ./days { event_on, start_of }
 
-fn on(day: Int, outcome: Outcome, id: Str = "") -> Event {
-  attempt = Attempt { at: Moment.epoch() + 24h * day, outcome }
-  Event { attempt, status: "", message: Citation { id, mailbox: "in", number: 1 } }
-}
+const week: Window = 7 * 24h
 
 fn history_of(events: [Event]) -> History {
   var history = History.new()
@@ -12,7 +9,7 @@ fn history_of(events: [Event]) -> History {
 }
 
 test "each move cites the messages that it took" {
-  (first, second, third) = (on(0, :soft), on(1, :hard), on(2, :delivered))
+  (first, second, third) = (event_on(0, :soft), event_on(1, :hard), event_on(2, :delivered))
   var history = History.new()
   change = history.record([third, first, second], week) else panic("no change")
   expect change.moves == [
@@ -24,7 +21,7 @@ test "each move cites the messages that it took" {
 }
 
 test "a message counts once, wherever it's found" {
-  bounce = on(0, :hard, "a")
+  bounce = event_on(0, :hard, "a")
   copied = Event { ..bounce, message: Citation { id: "a", mailbox: "archive", number: 9 } }
   var history = history_of([bounce, copied])
   expect history.record([copied], week) is none
@@ -32,66 +29,70 @@ test "a message counts once, wherever it's found" {
 }
 
 test "bounces from before a delivery don't come back" {
-  events = [on(0, :hard), on(1, :hard), on(2, :delivered)]
+  events = [event_on(0, :hard), event_on(1, :hard), event_on(2, :delivered)]
   var history = history_of(events)
   expect history.record(events, week) is none
   expect history.state() == :active and history.count == 0
 }
 
 test "a delivery prevails over a bounce at the same moment" {
-  expect history_of([on(0, :delivered, "a"), on(0, :hard, "b")]).state() == :active
+  expect history_of([event_on(0, :delivered, "a"), event_on(0, :hard, "b")]).state() == :active
 }
 
 test "a late report undoes a suspension that it interrupts" {
   (outcome, after) = each((Outcome.delivered, State.retry), (Outcome.soft, State.backoff))
-  var history = history_of([on(0, :hard), on(1, :hard), on(3, :hard)])
-  change = history.record([on(2, outcome)], week) else panic("no change")
+  var history = history_of([event_on(0, :hard), event_on(1, :hard), event_on(3, :hard)])
+  change = history.record([event_on(2, outcome)], week) else panic("no change")
   expect (change.before, change.after, change.count) == (State.suspended, after, 1)
-  expect change.late == [on(2, outcome)]
+  expect change.late == [event_on(2, outcome)]
 }
 
 test "a new window leaves the earlier steps alone" {
-  var history = history_of([on(0, :hard), on(2, :hard), on(4, :hard)])
-  expect history.record([on(6, :hard)], 24h) is none
+  var history = history_of([event_on(0, :hard), event_on(2, :hard), event_on(4, :hard)])
+  expect history.record([event_on(6, :hard)], 24h) is none
   expect history.state() == :suspended and history.count == 1
 }
 
 test "a release starts afresh, and no report that's dated up to it counts" {
-  bounces = [on(0, :hard), on(1, :hard), on(2, :hard), on(3, :hard)]
+  bounces = [event_on(0, :hard), event_on(1, :hard), event_on(2, :hard), event_on(3, :hard)]
   var history = history_of(bounces[..each(0..=4)])
-  history.release(on(5, :hard).attempt.at)
+  history.release(start_of(5))
   expect history.state() == :active and history.count == 0
-  expect history.record(bounces + [on(4, :soft), on(5, :hard), on(5, :soft, "a")], week) is none
+  expect history.record(
+    bounces + [event_on(4, :soft), event_on(5, :hard), event_on(5, :soft, "a")],
+    week,
+  ) is none
   expect history.steps.is_empty()
 
-  change = history.record([on(5, :hard), on(6, :hard)], week) else panic("no change")
+  change = history.record([event_on(5, :hard), event_on(6, :hard)], week) else panic("no change")
   expect (change.after, change.count, change.late.size) == (State.retry, 1, 0)
 }
 
 // Few days and ids, so that ties, repeats and the window's edge come up often.
 type Day = Int where 0 <= it <= 11
-type Kind = Int where 0 <= it <= 5
 type Mail { day: Day, kind: Kind, has_id: Bool }
 
-fn Mail.outcome(self) -> Outcome {
-  match @kind {
-    4 => :soft
-    5 => :delivered
-    else => :hard
-  }
+// Most are hard, so that the upper rungs are reached.
+table Kind       | outcome: Outcome {
+  unknown_user   | :hard
+  unknown_domain | :hard
+  bad_address    | :hard
+  disabled       | :hard
+  full           | :soft
+  delivered      | :delivered
 }
 
 fn Mail.event(self) -> Event {
-  on(@day, @outcome(), if @has_id { "a" } else { "" })
+  event_on(@day, @kind.outcome, if @has_id { "a" } else { "" })
 }
 
-// The rung and the count, worked out from the rules in NOTES.md with all the mail at hand.
+// The rung and the count, worked out from README.md and NOTES.md with all the mail at hand.
 fn model(mails: [Mail]) -> (Int, Int) {
   var rung = 0, bounce_days = List<Int>(), hard_days = List<Int>()
   for day in 0..=11 {
     for outcome in [Outcome.hard, Outcome.soft, Outcome.delivered] {
       for has_id in [false, true] {
-        if not mails.any(m => m.day == day and m.outcome() == outcome and m.has_id == has_id) {
+        if not mails.any(m => m.day == day and m.kind.outcome == outcome and m.has_id == has_id) {
           continue
         }
 
@@ -134,7 +135,7 @@ test "in the simple model, a release is a delivery" (batches: List<Batch>) {
     _ = history.record(batch.mail.map(mail => mail.event()), week)
     so_far.extend(batch.mail)
     if batch.release_on is some(day) {
-      delivery = Mail { day, kind: 5, has_id: false }
+      delivery = Mail { day, kind: :delivered, has_id: false }
       at = delivery.event().attempt.at
       is_too_early = so_far.any(mail => mail.day > day)
       expect (history.latest() is some(latest) and latest > at) == is_too_early

@@ -1,7 +1,9 @@
+import ./days { start_of }
+
 const week: Window = 7 * 24h
 
 fn attempts_on(days: [(Int, Outcome)]) -> List<Attempt> {
-  days.map(((day, outcome)) => Attempt { at: Moment.epoch() + 24h * day, outcome })
+  days.map(((day, outcome)) => Attempt { at: start_of(day), outcome })
 }
 
 // The name of the state after each attempt.

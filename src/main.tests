@@ -257,22 +257,24 @@ test "a mailbox of several servers' reports cites each by its own id" with scena
 
 type Person = ann | bob
 type Day = Int where 1 <= it <= 9
-type Kind = Int where 0 <= it <= 7
 type Letter { to: Person, day: Day, kind: Kind, is_in_second_box: Bool }
 type Letters = List<Letter> where it.size <= 24
 
 // Most are hard, so that the upper rungs are reached. The model passes over a delay warning.
-table status_of(kind: Kind) -> Str {
-  4    => "4.2.2"
-  5    => "2.0.0"
-  6    => "delayed"
-  7    => "5.7.1"
-  else => "5.1.1"
+table Kind       | status: Str | words: Str {
+  unknown_user   | "5.1.1"     | "hard bounce"
+  unknown_domain | "5.1.2"     | "hard bounce"
+  bad_address    | "5.1.3"     | "hard bounce"
+  disabled       | "5.2.1"     | "hard bounce"
+  full           | "4.2.2"     | "soft bounce"
+  blocked        | "5.7.1"     | "soft bounce"
+  delivered      | "2.0.0"     | "delivery"
+  delayed        | "4.4.1"     | "warning"
 }
 
 fn Letter.entry(self, id: Str) -> Text {
-  (address, status) = ("{@to.name}@x", status_of(@kind))
-  if status == "delayed" { warning(id, @day, address) } else { mail(id, @day, address, status) }
+  address = "{@to.name}@x"
+  if @kind == :delayed { warning(id, @day, address) } else { mail(id, @day, address, @kind.status) }
 }
 
 // What the report says of one person, with a window of 3 days, worked out from README.md.
@@ -280,24 +282,20 @@ fn model_paragraph(person: Person, letters: [Letter]) -> Text {
   names: List<Text> = ["active", "retry", "backoff", "suspended", "quarantined"]
   var rung = 0, moves = "", bounces = List<(Int, Text)>(), hard = List<(Int, Text)>()
   for day in 1..=9 {
-    for (statuses, words) in [
-      ("5.1.1", "hard bounce"),
-      ("4.2.2 5.7.1", "soft bounce"),
-      ("2.0.0", "delivery"),
-    ] {
+    for words in ["hard bounce", "soft bounce", "delivery"] {
       for index, letter in letters {
-        status = status_of(letter.kind)
-        if letter.to != person or letter.day != day or not statuses.contains(status) { continue }
+        status = letter.kind.status
+        if letter.to != person or letter.day != day or letter.kind.words != words { continue }
         number =
           letters[..index + 1].count(other => other.is_in_second_box == letter.is_in_second_box)
         place = "{if letter.is_in_second_box { "two" } else { "one" }} #{number}"
         line = "    2001-03-0{day}T09:00:00Z {words} {status}, {place} <{index.zero_pad(2)}@mx>\n"
-        if status == "5.1.1" { hard.push((day, line)) } else { hard.clear() }
-        if status == "2.0.0" { bounces.clear() } else { bounces.push((day, line)) }
+        if words == "hard bounce" { hard.push((day, line)) } else { hard.clear() }
+        if words == "delivery" { bounces.clear() } else { bounces.push((day, line)) }
         hard.retain(((earlier, _)) => day - earlier <= 3)
         bounces.retain(((earlier, _)) => day - earlier <= 3)
         run = if rung < 2 { bounces } else { hard }
-        if status == "2.0.0" and rung > 0 {
+        if words == "delivery" and rung > 0 {
           moves.add("  {names[rung]} -> active: a delivery\n{line}")
           rung = 0
         } else if run.size > rung and rung < 4 {

@@ -1,12 +1,12 @@
-import ./history { Citation }
+import ./days { event_on, start_of }
 import ./ladder { Outcome }
 import ./old_counts { AttemptsBeforeV5 }
 import ./report
 
+// A report that every version reads the same.
 fn on(day: Int, outcome: Outcome) -> Reading {
-  attempt = Attempt { at: Moment.epoch() + 24h * day, outcome }
-  event = Event { attempt, status: "", message: Citation { id: "", mailbox: "in", number: 1 } }
-  Reading { event, before_v5: AttemptsBeforeV5 { v1: attempt, v2_to_v4: attempt } }
+  event = event_on(day, outcome)
+  Reading { event, before_v5: AttemptsBeforeV5 { v1: event.attempt, v2_to_v4: event.attempt } }
 }
 
 test "any roster that mail leads to is read back as it was saved" (
@@ -35,7 +35,7 @@ test "a run leaves alone whoever its mail doesn't name" {
 test "states from before there were releases or prunes are read as they were saved" {
   version = each("2", "3")
   var history = History.new()
-  _ = history.record([on(0, :hard).event], 48h)
+  _ = history.record([event_on(0, :hard)], 48h)
   recipients = json.encode(Map.of_pairs([("ann", history)]))
   counted = json.encode(CountedByOneVersion.of(history))
   fields = `"recipients":` + recipients + `,"inherited":{"ann":`
@@ -47,8 +47,6 @@ test "states from before there were releases or prunes are read as they were sav
 fn Roster.feed(edit self, address: Text, readings: List<Reading>) {
   _ = @record(Map.of_pairs([(address, readings)]), 30 * 24h)
 }
-
-fn day(number: Int) -> Moment { Moment.epoch() + 24h * number }
 
 test "only a report that's later than all the forgotten ones brings an address back" {
   (reading, listing) = each(
@@ -70,7 +68,7 @@ test "only a report that's later than all the forgotten ones brings an address b
 test "a release still holds once its address is forgotten" {
   var roster = Roster.new()
   roster.feed("ann", [on(1, :hard)])
-  _ = roster.release(["ann"], day(5))
+  _ = roster.release(["ann"], start_of(5))
   expect roster.prune(Set()) == [("ann", :active)]
   roster.feed("ann", [on(1, :hard), on(4, :hard), on(5, :hard)])
   expect report.listing(roster) == ""
@@ -108,7 +106,7 @@ test "after any prunes, everyone stands where their later reports alone would pu
         latest[person.name] = max(latest.get(person.name) else 0, number)
       }
       :release(person, number) => {
-        _ = roster.release([person.name], day(number)) catch _ { continue }
+        _ = roster.release([person.name], start_of(number)) catch _ { continue }
         released[person.name] = number
         latest[person.name] = number
       }
@@ -124,7 +122,8 @@ test "after any prunes, everyone stands where their later reports alone would pu
     for address, number in latest {
       if forgotten.get(address) == number { continue }
       start = max(forgotten.get(address) else -1, released.get(address) else -1)
-      later = fed.filter(((to, reading)) => to == address and reading.event.attempt.at > day(start))
+      later =
+        fed.filter(((to, reading)) => to == address and reading.event.attempt.at > start_of(start))
       model.recipients[address] = History.new()
       model.feed(address, later.map(((_, reading)) => reading))
     }

@@ -1,9 +1,8 @@
-import ./history { Citation, Event }
-import ./ladder { Attempt, Outcome }
+import ./days { event_on, start_of }
+import ./history { Event }
+import ./ladder { Outcome }
 
 const month: Window = 30 * 24h
-
-fn day(number: Int) -> Moment { Moment.epoch() + 24h * number }
 
 // Each letter is a day, from day 0: h is a hard bounce, s a soft one, d a delivery and . nothing.
 fn history_of(days: Str, window: Window = month) -> History {
@@ -16,8 +15,7 @@ fn history_of(days: Str, window: Window = month) -> History {
       else => continue
     }
 
-    message = Citation { id: "", mailbox: "in", number }
-    events.push(Event { attempt: Attempt { at: day(number), outcome }, status: "", message })
+    events.push(event_on(number, outcome))
   }
 
   var history = History.new()
@@ -30,17 +28,17 @@ fn wait_after(days: Str, window: Window = month) -> Wait? { Wait.of(history_of(d
 test "an active address never waits, and a quarantined one always does" {
   expect wait_after(each("", "d", "hhhhd")) is none
   expect wait_after(each("hhhh", "hhhhs")) == :endless
-  expect not Wait.endless.is_over(day(each(-100_000, 0, 100_000)))
+  expect not Wait.endless.is_over(start_of(each(-100_000, 0, 100_000)))
 }
 
 test "a wait is over from the moment that it ends" {
-  expect Wait.until(day(1)).is_over(day(1))
-  expect not Wait.until(day(1)).is_over(day(1) - 1us)
+  expect Wait.until(start_of(1)).is_over(start_of(1))
+  expect not Wait.until(start_of(1)).is_over(start_of(1) - 1us)
 }
 
 test "retry waits 12 hours from the latest bounce" {
-  expect wait_after(each("..h", "..s", "hdh")) == :until(day(2) + 12h)
-  expect Wait.of(history_of("h.h", window: 24h), month) == :until(day(2) + 12h)
+  expect wait_after(each("..h", "..s", "hdh")) == :until(start_of(2) + 12h)
+  expect Wait.of(history_of("h.h", window: 24h), month) == :until(start_of(2) + 12h)
 }
 
 test "backoff waits 2 days after a hard bounce, and longer for each soft one in a row" {
@@ -55,12 +53,12 @@ test "backoff waits 2 days after a hard bounce, and longer for each soft one in 
     ("ssss", 8),
     ("sssssss", 8),
   )
-  expect wait_after(days) == :until(day(days.size - 1 + wait))
+  expect wait_after(days) == :until(start_of(days.size - 1 + wait))
 }
 
 test "the row of soft bounces has to be within the window of the latest, which includes its ends" {
   (window, wait) = each((72h, 8), (72h - 1us, 4), (24h, 2), (1s, 1))
-  expect wait_after("ssss", window) == :until(day(3 + wait))
+  expect wait_after("ssss", window) == :until(start_of(3 + wait))
 }
 
 test "suspension waits 10 days, doubled for each later bounce up to 160, whatever the window" {
@@ -75,5 +73,5 @@ test "suspension waits 10 days, doubled for each later bounce up to 160, whateve
     ("hhh" + ".".repeat(40) + "h", 20),
     ("hhhssdhhh", 10),
   )
-  expect wait_after(days, each(1s, month)) == :until(day(days.size - 1 + wait))
+  expect wait_after(days, each(1s, month)) == :until(start_of(days.size - 1 + wait))
 }
