@@ -36,15 +36,33 @@ fn warning(id: Str, day: Int, address: Str) -> Text {
   mail(id, day, address, "4.4.1").replace("failed", "delayed")
 }
 
-fn with_tool(scene: fn()) {
-  bounces = mail("b1", 1, "bob@x", "4.2.2")
-    + mail("a1", 1, "ann@x", "5.1.1")
-    + mail("a2", 8, "Ann@X", "5.1.1")
-    + mail("a3", 15, "ann@x", "5.1.1")
-  successes = mail("b2", 8, "bob@x", "2.0.0") + mail("c1", 8, "cy@x", "2.0.0")
-  files = [("bounces", bounces.bytes), ("successes", successes.bytes)]
-  scenarios.run(main, autostart: false, files: files, scene)
+// Each has a name and its text.
+type Files = List<(Text, Text)>
+
+// Runs a scene on a machine that has the tool and these files.
+fn with_tool(files: [(Text, Text)] = [], scene: fn()) {
+  on_disk = files.map(((name, text)) => (name[..], text.bytes))
+  scenarios.run(main, autostart: false, files: on_disk, scene)
 }
+
+// The same, once the mailbox "in" among the files has been fed to "states".
+fn with_states(files: [(Text, Text)], scene: fn()) {
+  with_tool(files, () => {
+    expect run_command("update states in").exit_code == 0
+    scene()
+  })
+}
+
+const two_mailboxes: Files = [
+  (
+    "bounces",
+    mail("b1", 1, "bob@x", "4.2.2")
+      + mail("a1", 1, "ann@x", "5.1.1")
+      + mail("a2", 8, "Ann@X", "5.1.1")
+      + mail("a3", 15, "ann@x", "5.1.1"),
+  ),
+  ("successes", mail("b2", 8, "bob@x", "2.0.0") + mail("c1", 8, "cy@x", "2.0.0")),
+]
 
 const first_report = """
   ann@x: active -> suspended, count 3
@@ -70,7 +88,7 @@ const first_report = """
 
 test "the report says who moved and why, in whichever order the mailboxes come" with scenarios {
   mailboxes = each("bounces successes", "successes bounces")
-  with_tool(() => {
+  with_tool(two_mailboxes, () => {
     expect run_command("update states {mailboxes}") == CommandResult { stdout: first_report }
   })
 }
@@ -78,7 +96,7 @@ test "the report says who moved and why, in whichever order the mailboxes come" 
 test "the window can be set" with scenarios {
   (window, state) =
     each(("14d", "suspended, count 3"), ("335h", "backoff, count 2"), ("6d", "retry, count 1"))
-  with_tool(() => {
+  with_tool(two_mailboxes, () => {
     report_text = run_command("update states bounces --window {window}").stdout
     expect report_text.starts_with("ann@x: active -> {state}\n")
   })
@@ -103,7 +121,7 @@ test "other mail is listed, and only an unusable report changes the exit code" w
 }
 
 test "an empty mailbox is fine, but a missing one or another kind of file isn't" with scenarios {
-  with_tool(() => {
+  with_tool(two_mailboxes, () => {
     write_file("empty", "")
     write_file("text", "hello\n")
     expect run_command("update states empty").stdout == "0 messages read, 0 recipients moved\n"
@@ -124,11 +142,11 @@ test "a wrong command line is refused" with scenarios {
     "update states bounces --window 0d",
     "update states bounces --window soon",
   )
-  with_tool(() => { expect run_command(arguments).exit_code == 2 })
+  with_tool(two_mailboxes, () => { expect run_command(arguments).exit_code == 2 })
 }
 
 test "the states are saved, and feeding the same mail again changes nothing" with scenarios {
-  with_tool(() => {
+  with_tool(two_mailboxes, () => {
     _ = run_command("update states bounces successes")
     saved = read_file("states")
     expect run_command("list states")
@@ -140,7 +158,7 @@ test "the states are saved, and feeding the same mail again changes nothing" wit
 }
 
 test "a later run carries on, and cites messages from earlier runs" with scenarios {
-  with_tool(() => {
+  with_tool(two_mailboxes, () => {
     _ = run_command("update states bounces")
     write_file("new", mail("a4", 22, "ann@x", "5.1.2"))
     expect run_command("update states new").stdout == """
@@ -158,7 +176,7 @@ test "a later run carries on, and cites messages from earlier runs" with scenari
 }
 
 test "a report that comes late is cited for what it undoes" with scenarios {
-  with_tool(() => {
+  with_tool(two_mailboxes, () => {
     _ = run_command("update states bounces")
     write_file("late", mail("a0", 10, "ann@x", "4.4.7"))
     expect run_command("update states late").stdout == """
@@ -174,7 +192,7 @@ test "a report that comes late is cited for what it undoes" with scenarios {
 
 test "a file that doesn't hold states is never overwritten" with scenarios {
   contents = each("", `{}`, `{"recipients":{`, mail("a1", 1, "ann@x", "5.1.1"))
-  with_tool(() => {
+  with_tool(two_mailboxes, () => {
     write_file("states", contents)
     refusal = run_command("update states bounces")
     expect (refusal.exit_code, refusal.stdout) == (2, "")
@@ -191,7 +209,7 @@ test "listing states that were never saved is an error" with scenarios {
 }
 
 test "nothing is saved if nobody reads the report" with scenarios {
-  with_tool(() => {
+  with_tool(two_mailboxes, () => {
     process = start_command("update states bounces")
     process.close_output()
     expect process.wait_for_exit(1m) == 141
@@ -200,7 +218,7 @@ test "nothing is saved if nobody reads the report" with scenarios {
 }
 
 test "whatever fails, the states are the old ones or the new ones" with scenarios {
-  with_tool(() => {
+  with_tool(two_mailboxes, () => {
     _ = run_command("update states bounces")
     check_all_or_nothing("update states successes", reads: ["list states"])
   })
@@ -208,13 +226,13 @@ test "whatever fails, the states are the old ones or the new ones" with scenario
 
 test "two runs at once act as if one ran after the other" with scenarios {
   second = each("update states successes", "update states bounces", "list states")
-  with_tool(() => {
+  with_tool(two_mailboxes, () => {
     check_concurrent("update states bounces", second, reads: ["list states"], busy: ["another run"])
   })
 }
 
 test "saved states that break the ladder's rules are refused" with scenarios {
-  with_tool(() => {
+  with_tool(two_mailboxes, () => {
     _ = run_command("update states bounces")
     write_file(
       "states",
@@ -324,8 +342,7 @@ test "the whole report matches a simple model, and separate runs end the same" (
   moved =
     paragraphs.count(paragraph => not paragraph.is_empty()).with_noun("recipient", "recipients")
   totals = "{letters.size.with_noun("message", "messages")} read, {moved} moved\n"
-  files = [("one", boxes[0].bytes), ("two", boxes[1].bytes)]
-  scenarios.run(main, autostart: false, files: files, () => {
+  with_tool([("one", boxes[0]), ("two", boxes[1])], () => {
     expect run_command("update together one two --window 3d")
       == CommandResult { stdout: paragraphs.join("") + totals }
     for name in ["two", "one"] {
@@ -377,11 +394,13 @@ test "a message with no id is cited by its position, which leaves out a folder's
 }
 
 test "a first run that fails leaves no states, or all of them" with scenarios {
-  with_tool(() => check_all_or_nothing("update states bounces", reads: ["list states"]))
+  with_tool(two_mailboxes, () => check_all_or_nothing("update states bounces", reads: [
+    "list states",
+  ]))
 }
 
 test "after a full disk, the next run reports the same changes" with scenarios {
-  with_tool(() => {
+  with_tool(two_mailboxes, () => {
     main_host().edit_disk((edit disk) => disk.free_bytes = 0)
     failed_run = run_command("update states bounces successes")
     expect (failed_run.exit_code, failed_run.stdout) == (3, first_report)
@@ -392,7 +411,7 @@ test "after a full disk, the next run reports the same changes" with scenarios {
 
 test "saved states that are out of order or miscounted are refused" with scenarios {
   (was, becomes) = each(("2001-03-08", "2001-03-16"), (`"count":3`, `"count":0`))
-  with_tool(() => {
+  with_tool(two_mailboxes, () => {
     _ = run_command("update states bounces")
     write_file("states", (read_file("states") else panic("not saved")).replace(was, becomes))
     expect run_command("list states").exit_code == 2
@@ -523,7 +542,7 @@ test "a second status part isn't dropped without a word" with scenarios {
 }
 
 test "a saved count with no bounces behind it is refused" with scenarios {
-  with_tool(() => {
+  with_tool(two_mailboxes, () => {
     write_file("states", `{"recipients":{"ann@x":{"steps":[],"count":7}}}`)
     expect run_command("list states").exit_code == 2
     _ = run_command("update sound bounces")
@@ -612,7 +631,7 @@ test "each message counts, or else the report that hides it is listed once" (
     }
   }
 
-  scenarios.run(main, autostart: false, files: [("in", mailbox.bytes)], () => {
+  with_tool([("in", mailbox)], () => {
     run = run_command("update states in")
     skipped = run.stdout.lines().filter(line => line.starts_with("skipped"))
     expect skipped.join("\n") == notices.join("\n")
@@ -664,8 +683,7 @@ test "a run of only warnings leaves the states as they were, even with another w
     warnings.add(warning("{index}", letter.day, "{letter.to.name}@x"))
   }
 
-  files = [("earlier", earlier.bytes), ("warnings", warnings.bytes)]
-  scenarios.run(main, autostart: false, files: files, () => {
+  with_tool([("earlier", earlier), ("warnings", warnings)], () => {
     _ = run_command("update states earlier --window 2d")
     saved = read_file("states")
     expect run_command("update states warnings") == CommandResult {
@@ -676,18 +694,30 @@ test "a run of only warnings leaves the states as they were, even with another w
   })
 }
 
-test "four refusals of the post stop at backoff" with scenarios {
-  status = each("5.7.1", "5.7.26", "5.2.2", "5.2.3", "5.3.4")
+test "four refusals of the post stop at backoff, even behind 5.0.0" with scenarios {
+  behind = "5.0.0\nDiagnostic-Code: smtp;"
+  (status, code) = each(
+    ("5.7.1", "5.7.1"),
+    ("5.7.26", "5.7.26"),
+    ("5.2.2", "5.2.2"),
+    ("5.2.3", "5.2.3"),
+    ("5.3.4", "5.3.4"),
+    ("{behind} 452-4.2.2 Over quota", "4.2.2"),
+    ("{behind}\n\n 552 5.2.2 Full", "5.2.2"),
+    ("{behind}\n \n 552 5.2.2 Full", "5.2.2"),
+    ("{behind} 550\n\n 5.7.1 Blocked", "5.7.1"),
+    ("{behind} 550\n \n 5.7.1 Blocked", "5.7.1"),
+  )
   with_tool(() => {
     write_file("in", List.filled_by(4, i => mail("m{i + 1}", i + 2, "ann@x", status)).join(""))
     expect run_command("update states in") == CommandResult {
       stdout: """
         ann@x: active -> backoff, count 0
           active -> retry: a soft bounce
-            2001-03-02T09:00:00Z soft bounce {status}, in #1 <m1@mx>
+            2001-03-02T09:00:00Z soft bounce {code}, in #1 <m1@mx>
           retry -> backoff: 2 bounces in a row within the window
-            2001-03-02T09:00:00Z soft bounce {status}, in #1 <m1@mx>
-            2001-03-03T09:00:00Z soft bounce {status}, in #2 <m2@mx>
+            2001-03-02T09:00:00Z soft bounce {code}, in #1 <m1@mx>
+            2001-03-03T09:00:00Z soft bounce {code}, in #2 <m2@mx>
 
         4 messages read, 1 recipient moved
 
@@ -727,20 +757,31 @@ fn old_step(id: Str, day: Int, outcome: Str, status: Str, state: Str) -> Text {
   `{"event":` + event + `,"state":"` + state + `"}`
 }
 
-// Each recipient has an address, steps and a count.
-fn old_states(recipients: [(Text, List<Text>, Int)]) -> Text {
+// The field that every version's states have. Each recipient has an address, steps and a count.
+fn recipients_field(recipients: [(Text, List<Text>, Int)]) -> Text {
   entries = recipients.map(((address, steps, count)) => {
     "\"{address}\":\{\"steps\":[{steps.join(",")}],\"count\":{count}}"
   })
 
-  `{"recipients":{` + entries.join(",") + "}}\n"
+  `"recipients":{` + entries.join(",") + "}"
+}
+
+fn states_of_version_1(recipients: [(Text, List<Text>, Int)]) -> Text {
+  `{` + recipients_field(recipients) + "}\n"
+}
+
+fn states_of_version_4(recipients: [(Text, List<Text>, Int)]) -> Text {
+  `{"stet_version":4,`
+    + recipients_field(recipients)
+    + `,"inherited":{},"forgotten_up_to":{}}`
+    + "\n"
 }
 
 const explained_status = "5.0.0\nDiagnostic-Code: smtp; 550 5.7.1 Blocked"
 
 test "old states stay as they were recorded, until a new file has their mail judged anew"
     with scenarios {
-  states = old_states([
+  states = states_of_version_1([
     ("ann@x", [old_step("m1", 2, "hard", "5.7.1", "retry")], 1),
     ("bob@x", [old_step("m1", 2, "soft", "4.4.1", "retry")], 0),
     (
@@ -786,7 +827,7 @@ test "an old report doesn't count again at another of its times, even after a de
     (old_step("m2", 3, "delivered", "2.0.0", "active"), 0, "", "active\t0"),
   )
   with_tool(() => {
-    write_file("states", old_states([("ann@x", [step], count)]))
+    write_file("states", states_of_version_1([("ann@x", [step], count)]))
     write_file("newer", newer)
     write_file("in", entry)
     _ = run_command("update states newer")
@@ -824,23 +865,22 @@ const readers =
   "# readers\nZoe@x\nGus Grey <GUS@x>\n\n  ANN@X  \r\nhal@x\nBob Brown <bob@x>\ncat@x\n"
     + "dan@x\neve@x\nfay@x\nAnn Again <ann@x>\n"
 
-// Runs a scene with states in which someone has each kind of wait.
-fn with_readers(scene: fn()) {
-  mailbox = report_on("m1", 2, "ann 5.1.1,dan 5.2.2,eve 5.1.1,fay 5.1.1,gus 5.1.1,hal 5.2.2")
-    + report_on("m2", 3, "ann 2.0.0,dan 5.2.2,eve 5.1.1,fay 5.1.1,gus 5.1.1,hal 5.2.2")
-    + report_on("m3", 4, "cat 5.1.1,eve 5.1.1,fay 5.1.1,gus 5.1.1,hal 5.2.2")
-    + report_on("m4", 5, "cat 5.1.1,dan 5.2.2,fay 5.2.2,gus 5.1.1,hal 5.2.2")
-    + report_on("m5", 6, "bob 5.1.1,hal 5.2.2")
-  files = [("in", mailbox.bytes), ("readers", readers.bytes)]
-  scenarios.run(main, autostart: false, files: files, () => {
-    expect run_command("update states in").exit_code == 0
-    scene()
-  })
-}
+// Mail that gives someone each kind of wait.
+const every_wait: Files = [
+  (
+    "in",
+    report_on("m1", 2, "ann 5.1.1,dan 5.2.2,eve 5.1.1,fay 5.1.1,gus 5.1.1,hal 5.2.2")
+      + report_on("m2", 3, "ann 2.0.0,dan 5.2.2,eve 5.1.1,fay 5.1.1,gus 5.1.1,hal 5.2.2")
+      + report_on("m3", 4, "cat 5.1.1,eve 5.1.1,fay 5.1.1,gus 5.1.1,hal 5.2.2")
+      + report_on("m4", 5, "cat 5.1.1,dan 5.2.2,fay 5.2.2,gus 5.1.1,hal 5.2.2")
+      + report_on("m5", 6, "bob 5.1.1,hal 5.2.2"),
+  ),
+  ("readers", readers),
+]
 
 test "those who are due are printed as they were written, and the states stay the same"
     with scenarios {
-  with_readers(() => {
+  with_states(every_wait, () => {
     saved = read_file("states")
     expect run_command("due states readers --at 2001-03-07T09:00:00Z")
       == CommandResult { stdout: "Zoe@x\nANN@X\nBob Brown <bob@x>\ncat@x\n" }
@@ -850,7 +890,7 @@ test "those who are due are printed as they were written, and the states stay th
 }
 
 test "those who are held are printed with the time from which they're due" with scenarios {
-  with_readers(() => {
+  with_states(every_wait, () => {
     expect run_command("due states - --held --at 2001-03-06T20:59:59Z", input: readers)
       == CommandResult {
         stdout: """
@@ -868,7 +908,7 @@ test "those who are held are printed with the time from which they're due" with 
 }
 
 test "an early time or a short window has nobody judged again" with scenarios {
-  with_readers(() => {
+  with_states(every_wait, () => {
     arguments = "due states - --held --window 2d --at 2001-03-01T00:00:00Z"
     expect run_command(arguments, input: "ann@x\ngus@x\nhal@x\nfay@x\n").stdout == """
       gus@x\tquarantined\tnever
@@ -910,7 +950,7 @@ test "nobody is due if the states or the subscribers can't be read" with scenari
     ("typo readers", "typo: no such file or folder"),
   )
   bad = "zoe@x\n\ngus@x,Gus Grey\n"
-  with_readers(() => {
+  with_states(every_wait, () => {
     write_file("bad", bad)
     expect run_command("due {arguments}", input: bad)
       == CommandResult { exit_code: 2, stderr: "bounce-ladder: {message}\n" }
@@ -927,7 +967,7 @@ test "old states give the waits of their bounces as those were recorded" with sc
     old_step("m1", 2, "hard", "5.1.1", "retry"),
     old_step("m2", 3, "soft", "4.4.1", "backoff"),
   ]
-  states = old_states([("ann@x", refusals, 2), ("bob@x", warnings, 0)])
+  states = states_of_version_1([("ann@x", refusals, 2), ("bob@x", warnings, 0)])
   with_tool(() => {
     write_file("states", states)
     expect run_command(
@@ -952,7 +992,7 @@ test "a release is reported once for each who moves, and only later bounces coun
   more = report_on("m6", 11, "gus 5.1.1,ann 5.1.1")
     + report_on("m7", 12, "eve 5.1.1")
     + report_on("m8", 13, "gus 5.1.1")
-  with_readers(() => {
+  with_states(every_wait, () => {
     expect run_command("release states GUS@x ann@x eve@x gus@x {on_the_12th}") == CommandResult {
       stdout: """
         eve@x: suspended -> active, count 0
@@ -989,7 +1029,7 @@ test "a release is reported once for each who moves, and only later bounces coun
 }
 
 test "a release is saved as made by hand, and making it again changes nothing" with scenarios {
-  with_readers(() => {
+  with_states(every_wait, () => {
     expect run_command("release states 'Gus Grey <gus@x>' {on_the_12th}").stdout == gus_released
     saved = read_file("states") else panic("not saved")
     expect saved.contains(
@@ -1014,7 +1054,7 @@ test "nobody is released if anyone can't be" with scenarios {
     ("zoe@x gus@x gus {on_the_12th}", "gus isn't in the states; zoe@x isn't in the states"),
     ("gus@x --at 9999-01-01T00:00:00Z", "9999-01-01T00:00:00Z is over 24 hours ahead of the clock"),
   )
-  with_readers(() => {
+  with_states(every_wait, () => {
     _ = run_command("release states ann@x {on_the_12th}")
     saved = read_file("states")
     expect run_command("release states {arguments}")
@@ -1024,7 +1064,7 @@ test "nobody is released if anyone can't be" with scenarios {
 }
 
 test "a release is at the present second, or at a time up to 24 hours ahead" with scenarios {
-  with_readers(() => {
+  with_states(every_wait, () => {
     second = Clock.now().round_up(1s)
     _ = tasks.sleep(second + 500ms - Clock.now())
     expect run_command("release states gus@x").stdout.contains("at {time.Timestamp.of(second)}\n")
@@ -1035,7 +1075,7 @@ test "a release is at the present second, or at a time up to 24 hours ahead" wit
 }
 
 test "a release needs states, an address and a time that makes sense" with scenarios {
-  with_readers(() => {
+  with_states(every_wait, () => {
     expect run_command("release typo gus@x")
       == CommandResult { exit_code: 2, stderr: "bounce-ladder: typo: no such file or folder\n" }
     expect read_file("typo") is none
@@ -1048,7 +1088,7 @@ test "a release needs states, an address and a time that makes sense" with scena
 test "a release isn't saved unless it's reported, and is reported again after a full disk"
     with scenarios {
   command = "release states gus@x {on_the_12th}"
-  with_readers(() => {
+  with_states(every_wait, () => {
     process = start_command(command)
     process.close_output()
     expect process.wait_for_exit(1m) == 141
@@ -1061,7 +1101,7 @@ test "a release isn't saved unless it's reported, and is reported again after a 
 }
 
 test "whatever fails, everyone is released or nobody is" with scenarios {
-  with_readers(() => {
+  with_states(every_wait, () => {
     check_all_or_nothing("release states eve@x gus@x {on_the_12th}", reads: ["list states"])
   })
 }
@@ -1074,7 +1114,7 @@ test "a release and another run at once act as if one ran after the other" with 
     "due states readers --at 2001-03-12T09:00:00Z",
   )
   (first, second) = each((gus, other), (other, gus))
-  with_readers(() => {
+  with_states(every_wait, () => {
     write_file("more", report_on("m6", 11, "gus 5.1.1,ann 5.1.1"))
     check_concurrent(first, second, reads: ["list states"], busy: ["another run"])
   })
@@ -1085,7 +1125,9 @@ test "an address in old states can be released, and its old reports stay uncount
   entry =
     also(mail("m1", 2, "ann@x", "5.1.1"), "ann@x", "failed", "5.7.1\nLast-Attempt-Date: 4 Mar 2001")
   with_tool(() => {
-    write_file("states", old_states([("ann@x", [old_step("m1", 2, "hard", "5.1.1", "retry")], 1)]))
+    write_file("states", states_of_version_1([
+      ("ann@x", [old_step("m1", 2, "hard", "5.1.1", "retry")], 1),
+    ]))
     write_file("in", entry + mail("m2", 3, "ann@x", "5.1.1"))
     expect run_command("release states ann@x --at 2001-03-03T09:00:00Z").exit_code == 0
     expect run_command("update states in").stdout == "2 messages read, 0 recipients moved\n"
@@ -1096,7 +1138,7 @@ test "an address in old states can be released, and its old reports stay uncount
 test "saved states with a step that's no later than their release are refused" with scenarios {
   (day, exit_code) = each(("05", 0), ("06", 2))
   released = `"released_by_hand_at":"2001-03-` + day + `T09:00:00Z",`
-  with_readers(() => {
+  with_states(every_wait, () => {
     saved = read_file("states") else panic("not saved")
     write_file("states", saved.replace(`"bob@x":{`, `"bob@x":{` + released))
     expect run_command("list states").exit_code == exit_code
@@ -1114,23 +1156,22 @@ const leavers_forgotten = """
 
   """
 
-// Runs a scene with states in which ann, cat and gus are no longer subscribers.
-fn with_leavers(scene: fn()) {
-  mailbox = report_on("m1", 2, "gus 5.1.1,eve 5.1.1,cat 5.2.2")
-    + report_on("m2", 3, "gus 5.1.1,eve 5.1.1,cat 5.2.2")
-    + report_on("m3", 4, "ann 2.0.0,gus 5.1.1,eve 5.1.1")
-    + report_on("m4", 5, "gus 5.1.1,bob 5.1.1")
-  more = report_on("m5", 16, "gus 5.1.1,eve 5.1.1")
-  files = [("in", mailbox.bytes), ("more", more.bytes), ("readers", remaining.bytes)]
-  scenarios.run(main, autostart: false, files: files, () => {
-    expect run_command("update states in").exit_code == 0
-    scene()
-  })
-}
+// Ann, cat and gus have mail, and are no longer subscribers.
+const three_leavers: Files = [
+  (
+    "in",
+    report_on("m1", 2, "gus 5.1.1,eve 5.1.1,cat 5.2.2")
+      + report_on("m2", 3, "gus 5.1.1,eve 5.1.1,cat 5.2.2")
+      + report_on("m3", 4, "ann 2.0.0,gus 5.1.1,eve 5.1.1")
+      + report_on("m4", 5, "gus 5.1.1,bob 5.1.1"),
+  ),
+  ("more", report_on("m5", 16, "gus 5.1.1,eve 5.1.1")),
+  ("readers", remaining),
+]
 
 test "those who aren't subscribers are printed once, and their reports are gone" with scenarios {
   source = each("readers", "-")
-  with_leavers(() => {
+  with_states(three_leavers, () => {
     expect run_command("prune states {source}", input: remaining)
       == CommandResult { stdout: leavers_forgotten }
     expect run_command("list states").stdout == "bob@x\tretry\t1\neve@x\tsuspended\t3\n"
@@ -1146,7 +1187,7 @@ test "those who aren't subscribers are printed once, and their reports are gone"
 test "a forgotten address is unknown until a new report, even if its old ones are fed again"
     with scenarios {
   (mailboxes, total) = each(("more", "1 message"), ("in more", "5 messages"))
-  with_leavers(() => {
+  with_states(three_leavers, () => {
     _ = run_command("prune states readers")
     saved = read_file("states")
     expect run_command("update states in").stdout == "4 messages read, 0 recipients moved\n"
@@ -1187,7 +1228,7 @@ test "nobody is forgotten if the states or the subscribers can't be read, or the
     ("states gone", "", "gone: no such file or folder"),
     ("typo readers", "", "typo: no such file or folder"),
   )
-  with_leavers(() => {
+  with_states(three_leavers, () => {
     write_file("empty", "")
     saved = read_file("states")
     expect run_command("prune {arguments}", input: input)
@@ -1197,7 +1238,7 @@ test "nobody is forgotten if the states or the subscribers can't be read, or the
 }
 
 test "a prune never overwrites a file that doesn't hold states" with scenarios {
-  with_leavers(() => {
+  with_states(three_leavers, () => {
     refusal = run_command("prune readers readers")
     expect (refusal.exit_code, refusal.stdout) == (2, "")
     expect read_file("readers") == remaining
@@ -1207,7 +1248,7 @@ test "a prune never overwrites a file that doesn't hold states" with scenarios {
 test "a prune isn't saved unless it's reported, and is reported again after a full disk"
     with scenarios {
   command = "prune states readers"
-  with_leavers(() => {
+  with_states(three_leavers, () => {
     process = start_command(command)
     process.close_output()
     expect process.wait_for_exit(1m) == 141
@@ -1220,21 +1261,25 @@ test "a prune isn't saved unless it's reported, and is reported again after a fu
 }
 
 test "whatever fails, all who have left are forgotten or nobody is" with scenarios {
-  with_leavers(() => check_all_or_nothing("prune states readers", reads: ["list states"]))
+  with_states(three_leavers, () => check_all_or_nothing("prune states readers", reads: [
+    "list states",
+  ]))
 }
 
 test "a prune and another run at once act as if one ran after the other" with scenarios {
   pruning = "prune states readers"
   other = each("update states more", "release states eve@x --at 2001-03-12T09:00:00Z", pruning)
   (first, second) = each((pruning, other), (other, pruning))
-  with_leavers(() => check_concurrent(first, second, reads: ["list states"], busy: ["another run"]))
+  with_states(three_leavers, () => check_concurrent(first, second, reads: ["list states"], busy: [
+    "another run",
+  ]))
 }
 
 test "old states can be pruned, and nobody's old reports count again" with scenarios {
   // The old version recorded each of these on the 2nd. Today they would be dated the 4th.
   entry =
     also(mail("m1", 2, "ann@x", "5.1.1"), "ann@x", "failed", "5.7.1\nLast-Attempt-Date: 4 Mar 2001")
-  states = old_states([
+  states = states_of_version_1([
     ("ann@x", [old_step("m1", 2, "hard", "5.1.1", "retry")], 1),
     ("bob@x", [old_step("m2", 2, "hard", "5.1.1", "retry")], 1),
   ])
@@ -1247,39 +1292,6 @@ test "old states can be pruned, and nobody's old reports count again" with scena
     expect run_command("update states in").stdout == "2 messages read, 0 recipients moved\n"
     expect run_command("list states").stdout == "bob@x\tretry\t1\n"
   })
-}
-
-test "a full mailbox or a policy behind 5.0.0 stops at backoff" with scenarios {
-  (diagnostic, code) = each(
-    ("smtp; 452-4.2.2 Over quota", "4.2.2"),
-    ("smtp;\n\n 552 5.2.2 Full", "5.2.2"),
-    ("smtp;\n \n 552 5.2.2 Full", "5.2.2"),
-    ("smtp; 550\n\n 5.7.1 Blocked", "5.7.1"),
-    ("smtp; 550\n \n 5.7.1 Blocked", "5.7.1"),
-  )
-  status = "5.0.0\nDiagnostic-Code: {diagnostic}"
-  with_tool(() => {
-    write_file("in", List.filled_by(4, i => mail("m{i + 1}", i + 2, "ann@x", status)).join(""))
-    expect run_command("update states in") == CommandResult {
-      stdout: """
-        ann@x: active -> backoff, count 0
-          active -> retry: a soft bounce
-            2001-03-02T09:00:00Z soft bounce {code}, in #1 <m1@mx>
-          retry -> backoff: 2 bounces in a row within the window
-            2001-03-02T09:00:00Z soft bounce {code}, in #1 <m1@mx>
-            2001-03-03T09:00:00Z soft bounce {code}, in #2 <m2@mx>
-
-        4 messages read, 1 recipient moved
-
-        """,
-    }
-  })
-}
-
-// States as the version that added `prune` saved them.
-fn states_of_version_4(recipients: [(Text, List<Text>, Int)]) -> Text {
-  fields = old_states(recipients).replace("}}\n", "}")[1..]
-  `{"stet_version":4,` + fields + `,"inherited":{},"forgotten_up_to":{}}` + "\n"
 }
 
 const over_quota = "5.0.0\nDiagnostic-Code: smtp; 452-4.2.2 Over quota"
@@ -1308,7 +1320,7 @@ test "a full mailbox that was recorded as a hard bounce doesn't count again as a
 }
 
 // A failure's status, and a plain one that says what version 4 of the states took it for.
-table Failing  | status: Str                                   | then: Str {
+table Failing  | status: Str                                   | in_v4: Str {
   unknown_user | "5.1.1"                                       | "5.1.1"
   blocked      | "5.7.1"                                       | "5.7.1"
   full         | "5.0.0\nDiagnostic-Code: smtp; 552 5.2.2"     | "5.2.2"
@@ -1326,18 +1338,18 @@ fn failure_of_ann(day: Int, status: Str) -> Text {
   "Final-Recipient: ann@x\nLast-Attempt-Date: {day} Mar 2001\nAction: failed\nStatus: {status}\n"
 }
 
-// With `is_as_then`, it's spelled so that today's version finds what that one found.
-fn OldReport.entry(self, id: Int, is_as_then: Bool) -> Text {
+// With `is_as_in_v4`, it's spelled so that today's version finds what version 4 found.
+fn OldReport.entry(self, id: Int, is_as_in_v4: Bool) -> Text {
   [first, second] = [@first, @second].map(((day, failing)) => {
-    failure_of_ann(day, if is_as_then { failing.then } else { failing.status })
+    failure_of_ann(day, if is_as_in_v4 { failing.in_v4 } else { failing.status })
   }) else panic("two were given")
 
   id_field = if @has_id { "Message-ID: <{id}@mx>\n" } else { "" }
   header = "{Separator.dated.line}\n{id_field}Content-Type: message/delivery-status\n"
   match @flaw {
     :sound => "{header}\n{first}\n{second}\n"
-    :first_in_header => "{header}{if is_as_then { "" } else { first }}\n{second}\n"
-    :second_hidden => "{header}\n{first}\n{if is_as_then { "" } else { "From x y\n" }}\n{second}\n"
+    :first_in_header => "{header}{if is_as_in_v4 { "" } else { first }}\n{second}\n"
+    :second_hidden => "{header}\n{first}\n{if is_as_in_v4 { "" } else { "From x y\n" }}\n{second}\n"
   }
 }
 
@@ -1361,15 +1373,14 @@ test "no bounce that version 4 of the states has counts again, whatever has happ
   before_upgrade: Sequel,
   after_upgrade: Sequel,
 ) with scenarios {
-  var then = "", mailbox = ""
+  var as_in_v4 = "", mailbox = ""
   for id, report in reports {
-    then.add(report.entry(id, is_as_then: true))
-    mailbox.add(report.entry(id, is_as_then: false))
+    as_in_v4.add(report.entry(id, is_as_in_v4: true))
+    mailbox.add(report.entry(id, is_as_in_v4: false))
   }
 
-  files = [("then", then.bytes), ("in", mailbox.bytes), ("empty", "".bytes)]
-  scenarios.run(main, autostart: false, files: files, () => {
-    _ = run_command("update states then")
+  with_tool([("as_in_v4", as_in_v4), ("in", mailbox), ("empty", "")], () => {
+    _ = run_command("update states as_in_v4")
     before_upgrade.run()
     (_, some(fields)) = (read_file("states") else panic("not saved")).cut(',') else panic("empty")
     write_file("states", `{"stet_version":4,` + fields)
@@ -1387,7 +1398,7 @@ test "no bounce that version 4 of the states has counts again, whatever has happ
 test "a quarantined subscriber isn't mailed or forgotten for a stray character" with scenarios {
   line = each("gus@x.", "“gus@x”", "gus@x\u{200b}", "\u{200b}gus@x")
   command = each("due", "prune")
-  with_readers(() => {
+  with_states(every_wait, () => {
     saved = read_file("states")
     expect run_command("{command} states -", input: "\u{feff}ann@x\n{line}\n") == CommandResult {
       exit_code: 2,
@@ -1399,7 +1410,7 @@ test "a quarantined subscriber isn't mailed or forgotten for a stray character" 
 }
 
 test "an unclosed parenthesis in a name doesn't stop the mailing" with scenarios {
-  with_readers(() => {
+  with_states(every_wait, () => {
     lines = "Gus :( <gus@x>\n“Zoe”\u{200b} :( Jr. <zoe@x>\n"
     expect run_command("due states -", input: lines)
       == CommandResult { stdout: "“Zoe”\u{200b} :( Jr. <zoe@x>\n" }
@@ -1490,7 +1501,7 @@ test "each report is numbered, and counts or is listed, whatever a mail program 
 
   totals = "{number.with_noun("message", "messages")} read, "
     + "{moved.with_noun("recipient", "recipients")} moved\n"
-  scenarios.run(main, autostart: false, files: [("in", mailbox.bytes)], () => {
+  with_tool([("in", mailbox)], () => {
     run = run_command("update states in")
     expect run.stdout == moves + notices + totals
     expect run.exit_code == if notices.is_empty() { 0 } else { 1 }
@@ -1566,7 +1577,7 @@ test "a report of any shape counts as itself, and mending what it hides loses or
   }
 
   line_end = if has_cr { "\r\n" } else { "\n" }
-  scenarios.run(main, autostart: false, () => {
+  with_tool(() => {
     // Only the last entry of a mailbox has to end in an empty line.
     for (mailbox, sound, listed) in [(broken, visible, notices), (mended, mended, List<Text>())] {
       write_file("in", "{mailbox}\n".replace("\n", line_end))
@@ -1692,7 +1703,7 @@ test "a subscriber is found among parentheses that are open, closed or quoted" w
     Dan (was ann@x) <dan@x>
     ann@x
     """
-  with_readers(() => {
+  with_states(every_wait, () => {
     expect run_command("due states - --held --at 2001-03-02T09:00:00Z", input: lines).stdout == """
       gus@x\tquarantined\tnever
       bob@x\tretry\t2001-03-06T21:00:00Z
