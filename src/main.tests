@@ -1,4 +1,4 @@
-// These tests run the real main on a simulated machine.
+// Runs the real main on a simulated machine. The tests in scenes/ use these helpers.
 import codec
 import tasks
 import time
@@ -7,84 +7,24 @@ import server/scenarios {
   CommandResult, check_all_or_nothing, check_concurrent, main_host, read_file, run_command,
   start_command, write_file,
 }
-
-// One mbox entry, dated on a day of March 2001.
-fn mail(id: Str, day: Int, address: Str, status: Str) -> Text {
-  action = if status.starts_with("2") { "delivered" } else { "failed" }
-  """
-    From MAILER-DAEMON Thu Mar  1 00:00:00 2001
-    Date: {day} Mar 2001 09:00:00 +0000
-    Message-ID: <{id}@mx>
-    Content-Type: multipart/report; report-type=delivery-status; boundary=B
-
-    --B
-    Content-Type: message/delivery-status
-
-    Reporting-MTA: dns; mx
-
-    Final-Recipient: rfc822; {address}
-    Action: {action}
-    Status: {status}
-
-    --B--
-
-
-    """
+import ./scenes/mail {
+  Day, Files, Person, Separator, also, every_wait, explained_status, first_report, mail,
+  on_the_12th, over_quota, readers, report_on, two_mailboxes, warning,
 }
-
-fn warning(id: Str, day: Int, address: Str) -> Text {
-  mail(id, day, address, "4.4.1").replace("failed", "delayed")
-}
-
-// Each has a name and its text.
-type Files = List<(Text, Text)>
 
 // Runs a scene on a machine that has the tool and these files.
-fn with_tool(files: [(Text, Text)] = [], scene: fn()) {
+pub fn with_tool(files: [(Text, Text)] = [], scene: fn()) {
   on_disk = files.map(((name, text)) => (name[..], text.bytes))
   scenarios.run(main, autostart: false, files: on_disk, scene)
 }
 
 // The same, once the mailbox "in" among the files has been fed to "states".
-fn with_states(files: [(Text, Text)], scene: fn()) {
+pub fn with_states(files: [(Text, Text)], scene: fn()) {
   with_tool(files, () => {
     expect run_command("update states in").exit_code == 0
     scene()
   })
 }
-
-const two_mailboxes: Files = [
-  (
-    "bounces",
-    mail("b1", 1, "bob@x", "4.2.2")
-      + mail("a1", 1, "ann@x", "5.1.1")
-      + mail("a2", 8, "Ann@X", "5.1.1")
-      + mail("a3", 15, "ann@x", "5.1.1"),
-  ),
-  ("successes", mail("b2", 8, "bob@x", "2.0.0") + mail("c1", 8, "cy@x", "2.0.0")),
-]
-
-const first_report = """
-  ann@x: active -> suspended, count 3
-    active -> retry: a hard bounce
-      2001-03-01T09:00:00Z hard bounce 5.1.1, bounces #2 <a1@mx>
-    retry -> backoff: 2 bounces in a row within the window
-      2001-03-01T09:00:00Z hard bounce 5.1.1, bounces #2 <a1@mx>
-      2001-03-08T09:00:00Z hard bounce 5.1.1, bounces #3 <a2@mx>
-    backoff -> suspended: 3 hard bounces in a row within the window
-      2001-03-01T09:00:00Z hard bounce 5.1.1, bounces #2 <a1@mx>
-      2001-03-08T09:00:00Z hard bounce 5.1.1, bounces #3 <a2@mx>
-      2001-03-15T09:00:00Z hard bounce 5.1.1, bounces #4 <a3@mx>
-
-  bob@x: active -> active, count 0
-    active -> retry: a soft bounce
-      2001-03-01T09:00:00Z soft bounce 4.2.2, bounces #1 <b1@mx>
-    retry -> active: a delivery
-      2001-03-08T09:00:00Z delivery 2.0.0, successes #1 <b2@mx>
-
-  6 messages read, 2 recipients moved
-
-  """
 
 test "the report says who moved and why, in whichever order the mailboxes come" with scenarios {
   mailboxes = each("bounces successes", "successes bounces")
@@ -273,8 +213,6 @@ test "a mailbox of several servers' reports cites each by its own id" with scena
   })
 }
 
-type Person = ann | bob
-type Day = Int where 1 <= it <= 9
 type Letter { to: Person, day: Day, kind: Kind, is_in_second_box: Bool }
 type Letters = List<Letter> where it.size <= 24
 
@@ -579,13 +517,6 @@ test "a delivery that's hidden after a report isn't lost without a word" with sc
   })
 }
 
-// The first is the only one that ends the message before it.
-table Separator | line: Str {
-  dated         | "From MAILER-DAEMON Thu Mar  1 00:00:00 2001"
-  undated       | "From MAILER-DAEMON"
-  with_no_year  | "From MAILER-DAEMON Thu Mar  1 00:00"
-}
-
 // Text that looks like a separator or a boundary, and hides nothing.
 table Decoy | was: Str  | becomes: Str {
   nothing   | "--B--\n" | "--B--\n"
@@ -600,7 +531,6 @@ table Decoy | was: Str  | becomes: Str {
 
 // A report, and the separators of the messages that its entry takes in.
 type Entry { decoy: Decoy, inside: List<Separator> } where inside.size <= 3
-
 type Entries = List<Entry> where it.size <= 6
 
 test "each message counts, or else the report that hides it is listed once" (
@@ -638,12 +568,6 @@ test "each message counts, or else the report that hides it is listed once" (
     expect run.exit_code == if notices.is_empty() { 0 } else { 1 }
     expect run_command("list states").stdout == listing
   })
-}
-
-// Adds another recipient's fields to a report.
-fn also(entry: Str, address: Str, action: Str, status: Str) -> Text {
-  fields = "Final-Recipient: rfc822; {address}\nAction: {action}\nStatus: {status}\n"
-  entry.replace("--B--", "{fields}\n--B--")
 }
 
 test "warnings don't keep a dead address in backoff, or put a live one there" with scenarios {
@@ -777,8 +701,6 @@ fn states_of_version_4(recipients: [(Text, List<Text>, Int)]) -> Text {
     + "\n"
 }
 
-const explained_status = "5.0.0\nDiagnostic-Code: smtp; 550 5.7.1 Blocked"
-
 test "old states stay as they were recorded, until a new file has their mail judged anew"
     with scenarios {
   states = states_of_version_1([
@@ -845,38 +767,6 @@ test "a new refusal isn't taken for a new hard bounce with the same time and id"
     expect run_command("list states").stdout == "ann@x\tbackoff\t0\n"
   })
 }
-
-// One report, on a day of March 2001. Each recipient is written as a name and a status.
-fn report_on(id: Str, day: Int, recipients: Str) -> Text {
-  var entry = ""
-  for recipient in recipients.split(',') {
-    (name, some(status)) = recipient.cut(' ') else panic("no status")
-    entry = if entry.is_empty() {
-      mail(id, day, "{name}@x", status)
-    } else {
-      also(entry, "{name}@x", "failed", status)
-    }
-  }
-
-  entry
-}
-
-const readers =
-  "# readers\nZoe@x\nGus Grey <GUS@x>\n\n  ANN@X  \r\nhal@x\nBob Brown <bob@x>\ncat@x\n"
-    + "dan@x\neve@x\nfay@x\nAnn Again <ann@x>\n"
-
-// Mail that gives someone each kind of wait.
-const every_wait: Files = [
-  (
-    "in",
-    report_on("m1", 2, "ann 5.1.1,dan 5.2.2,eve 5.1.1,fay 5.1.1,gus 5.1.1,hal 5.2.2")
-      + report_on("m2", 3, "ann 2.0.0,dan 5.2.2,eve 5.1.1,fay 5.1.1,gus 5.1.1,hal 5.2.2")
-      + report_on("m3", 4, "cat 5.1.1,eve 5.1.1,fay 5.1.1,gus 5.1.1,hal 5.2.2")
-      + report_on("m4", 5, "cat 5.1.1,dan 5.2.2,fay 5.2.2,gus 5.1.1,hal 5.2.2")
-      + report_on("m5", 6, "bob 5.1.1,hal 5.2.2"),
-  ),
-  ("readers", readers),
-]
 
 test "those who are due are printed as they were written, and the states stay the same"
     with scenarios {
@@ -977,8 +867,6 @@ test "old states give the waits of their bounces as those were recorded" with sc
     expect read_file("states") == states
   })
 }
-
-const on_the_12th = "--at 2001-03-12T09:00:00Z"
 
 const gus_released = """
   gus@x: quarantined -> active, count 0
@@ -1294,8 +1182,6 @@ test "old states can be pruned, and nobody's old reports count again" with scena
   })
 }
 
-const over_quota = "5.0.0\nDiagnostic-Code: smtp; 452-4.2.2 Over quota"
-
 test "a full mailbox that was recorded as a hard bounce doesn't count again as a soft one"
     with scenarios {
   status = each(over_quota, "5.0.0\nDiagnostic-Code: smtp;\n{each("", " ")}\n 552 5.2.2 Full")
@@ -1331,7 +1217,6 @@ table Failing  | status: Str                                   | in_v4: Str {
 
 // A report that names ann more than once, so that another of her failures may now stand for her.
 type OldReport { first: (Day, Failing), second: (Day, Failing), has_id: Bool, flaw: Flaw }
-
 type Flaw = sound | first_in_header | second_hidden
 
 fn failure_of_ann(day: Int, status: Str) -> Text {
