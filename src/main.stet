@@ -6,8 +6,7 @@ import system
 import time
 import ./batch { Batch }
 import ./dsn
-import ./history { Change }
-import ./ladder { State, Window }
+import ./ladder { Window }
 import ./mailing
 import ./report
 import ./roster { Obstacle, Roster }
@@ -17,13 +16,13 @@ import ./subscribers { Subscriber }
 // there's no other way to write a file.
 claim before save_states(_, _, saved) {
   (last Roster.record(updated, _, _) returned _
-      and print_report returned _
+      and report.print returned _
       and identical(saved, updated))
     or (last Roster.release(released, _, _) returned _
-      and print_release_report returned _
+      and report.print_releases returned _
       and identical(saved, released))
     or (last Roster.prune(pruned, _) returned _
-      and print_prune_report returned _
+      and report.print_forgotten returned _
       and identical(saved, pruned))
 }
 
@@ -137,7 +136,20 @@ data ReleaseSettings {
 
 Command is cli.Cli
 
+// Each holds its whole message.
 type Failure = read_failed(Text) | refused(Text) | write_failed(Text)
+
+fn unreadable(error: io.Error) -> Failure { :read_failed("{error.unquoted()}") }
+
+fn report_lost(error: io.Error) -> Failure {
+  :write_failed("the report is incomplete, so nothing was saved: {error.unquoted()}")
+}
+
+fn list_lost(error: io.Error) -> Failure {
+  :write_failed("the list is incomplete: {error.unquoted()}")
+}
+
+fn nobody_released(reason: Str) -> Failure { :refused("nobody was released: {reason}") }
 
 fn read_mailboxes(mailboxes: [cli.File]) -> Batch {
   now = Clock.now()
@@ -161,7 +173,7 @@ fn decode_states(file: cli.File, saved: [u8]) -> Roster {
 }
 
 fn snapshot_states(file: cli.File) -> file_changes.Snapshot {
-  file_changes.snapshot(file.path()) catch e { fail Failure.read_failed("{e.unquoted()}") }
+  file_changes.snapshot(file.path()) catch e { fail unreadable(e) }
 }
 
 // For a change that makes no sense if there are no states yet.
@@ -171,47 +183,18 @@ fn decode_snapshot(file: cli.File, as_read: file_changes.Snapshot) -> Roster {
 }
 
 fn read_states(file: cli.File) -> Roster {
-  saved = io.read(file.path()) catch e { fail Failure.read_failed("{e.unquoted()}") }
+  saved = io.read(file.path()) catch e { fail unreadable(e) }
   decode_states(file, saved)
 }
 
 fn name_of(file: cli.FileOrDash) -> Text { file.file()?.text() else "standard input" }
 
 fn read_subscribers(file: cli.FileOrDash) -> List<Subscriber> {
-  contents = io.reader_or_stdin(file.path()).read_all() catch e {
-    fail Failure.read_failed("{e.unquoted()}")
-  }
+  contents = io.reader_or_stdin(file.path()).read_all() catch e { fail unreadable(e) }
 
   subscribers.parse(contents) catch bad_line {
     name = name_of(file)
     fail Failure.read_failed("{name}: line {bad_line.number} isn't one address, or Name <address>")
-  }
-}
-
-fn print_report(changes: [(Text, Change)], mail: Batch) {
-  claim if succeeds { io.with_stdout returned _ }
-  claim if succeeds {
-    report.print_entries returned _ and io.with_stdout never failed
-  }
-
-  report.print(changes, mail) catch e {
-    fail Failure.write_failed("the report is incomplete, so nothing was saved: {e.unquoted()}")
-  }
-}
-
-fn print_release_report(moved: [(Text, State)], at: Moment) {
-  claim if succeeds { report.print_releases returned _ }
-
-  report.print_releases(moved, at) catch e {
-    fail Failure.write_failed("the report is incomplete, so nothing was saved: {e.unquoted()}")
-  }
-}
-
-fn print_prune_report(forgotten: [(Text, State)]) {
-  claim if succeeds { report.print_forgotten returned _ }
-
-  report.print_forgotten(forgotten) catch e {
-    fail Failure.write_failed("the report is incomplete, so nothing was saved: {e.unquoted()}")
   }
 }
 
@@ -242,17 +225,14 @@ fn update(states: cli.File, mailboxes: [cli.File], window: Window) -> u8 {
   changes = recipients.record(mail.readings, window)
 
   // The report goes first. Once a change is saved, no later run would mention it.
-  print_report(changes, mail)
+  report.print(changes, mail) catch e { fail report_lost(e) }
   save_states(states, as_read, recipients)
   if mail.has_unusable_report() { report_error(1, "some reports were skipped") } else { 0 }
 }
 
 fn list(states: cli.File) -> u8 {
   recipients = read_states(states)
-  report.print_list(recipients) catch e {
-    fail Failure.write_failed("the list is incomplete: {e.unquoted()}")
-  }
-
+  report.print_list(recipients) catch e { fail list_lost(e) }
   0
 }
 
@@ -272,7 +252,7 @@ fn due(states: cli.File, file: cli.FileOrDash, settings: DueSettings) -> u8 {
   recipients = read_states(states)
   plan = mailing.plan(everyone, recipients, settings.at else Clock.now(), settings.window)
   (if settings.held { report.print_held(plan.held) } else { report.print_due(plan.due) }) catch e {
-    fail Failure.write_failed("the list is incomplete: {e.unquoted()}")
+    fail list_lost(e)
   }
 
   0
@@ -295,15 +275,15 @@ fn release(states: cli.File, names: [Text], asked_time: Moment?) -> u8 {
   now = Clock.now()
   at = asked_time else now.round_down(1s)
   if at > now + dsn.clock_slack {
-    fail Failure.refused("{time.Timestamp.of(at)} is over 24 hours ahead of the clock")
+    fail nobody_released("{time.Timestamp.of(at)} is over 24 hours ahead of the clock")
   }
 
   moved = recipients.release(names.map(name => subscribers.address_named(name)), at) catch e {
     reasons = e.obstacles.map(((address, obstacle)) => explain(address, obstacle))
-    fail Failure.refused(reasons.join("; "))
+    fail nobody_released(reasons.join("; "))
   }
 
-  print_release_report(moved, at)
+  report.print_releases(moved, at) catch e { fail report_lost(e) }
   save_states(states, as_read, recipients)
   0
 }
@@ -314,13 +294,13 @@ fn prune(states: cli.File, file: cli.FileOrDash) -> u8 {
   // The states are read last, since the subscribers may be slow to come down a pipe.
   everyone = read_subscribers(file)
   if everyone.is_empty() {
-    fail Failure.read_failed("{name_of(file)} has no subscribers, so nobody was forgotten")
+    fail Failure.refused("{name_of(file)} has no subscribers, so nobody was forgotten")
   }
 
   as_read = snapshot_states(states)
   var recipients = decode_snapshot(states, as_read)
   forgotten = recipients.prune(Set.of(everyone.map(subscriber => subscriber.address)))
-  print_prune_report(forgotten)
+  report.print_forgotten(forgotten) catch e { fail report_lost(e) }
   save_states(states, as_read, recipients)
   0
 }
@@ -343,8 +323,7 @@ fn main() -> u8 {
   command = cli.read<Command>("bounce-ladder") catch e { return cli.report(e) }
   run(command) catch failure {
     match failure {
-      :read_failed(message) => report_error(2, message)
-      :refused(reason) => report_error(2, "nobody was released: {reason}")
+      :read_failed(message) | :refused(message) => report_error(2, message)
       :write_failed(message) => report_error(3, message)
     }
   }

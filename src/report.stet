@@ -67,6 +67,9 @@ fn print_entries(changes: [(Text, Change)], skipped: [Skipped]) {
 }
 
 pub fn print(changes: [(Text, Change)], mail: Batch) {
+  claim if succeeds { io.with_stdout returned _ }
+  claim if succeeds { print_entries returned _ and io.with_stdout never failed }
+
   print_entries(changes, mail.skipped)
   messages = mail.message_count.with_noun("message", "messages")
   recipients = changes.size.with_noun("recipient", "recipients")
