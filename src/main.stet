@@ -166,25 +166,23 @@ fn read_mailboxes(mailboxes: [cli.File]) -> Batch {
   mail
 }
 
-fn decode_states(file: cli.File, saved: [u8]) -> Roster {
-  Roster.decode(saved) catch e {
-    fail Failure.read_failed("{file.text()} is damaged, or isn't a file of states: {e}")
+// What a command wants the states for. Only `update` can do without a file of them.
+type Purpose = reading | changing | changing_or_starting
+
+// Also returns the file as it was read, so that a save can tell if another run has got in first.
+fn load_states(file: cli.File, purpose: Purpose) -> (Roster, file_changes.Snapshot) {
+  as_read = file_changes.snapshot(file.path()) catch e { fail unreadable(e) }
+  recipients = match (as_read.bytes, purpose) {
+    (some(saved), _) => Roster.decode(saved) catch e {
+      fail Failure.read_failed("{file.text()} is damaged, or isn't a file of states: {e}")
+    }
+    (none, :changing_or_starting) => Roster.new()
+    // These two differ only in how they escape a control character in the file's name.
+    (none, :changing) => fail Failure.read_failed("{file.text()}: no such file or folder")
+    (none, :reading) => fail unreadable(io.error(file.path(), :missing))
   }
-}
 
-fn snapshot_states(file: cli.File) -> file_changes.Snapshot {
-  file_changes.snapshot(file.path()) catch e { fail unreadable(e) }
-}
-
-// For a change that makes no sense if there are no states yet.
-fn decode_snapshot(file: cli.File, as_read: file_changes.Snapshot) -> Roster {
-  saved = as_read.bytes else fail Failure.read_failed("{file.text()}: no such file or folder")
-  decode_states(file, saved)
-}
-
-fn read_states(file: cli.File) -> Roster {
-  saved = io.read(file.path()) catch e { fail unreadable(e) }
-  decode_states(file, saved)
+  (recipients, as_read)
 }
 
 fn name_of(file: cli.FileOrDash) -> Text { file.file()?.text() else "standard input" }
@@ -215,13 +213,7 @@ fn update(states: cli.File, mailboxes: [cli.File], window: Window) -> u8 {
   claim if succeeds { save_states returned _ }
 
   mail = read_mailboxes(mailboxes)
-  as_read = snapshot_states(states)
-  var recipients = if as_read.bytes is some(saved) {
-    decode_states(states, saved)
-  } else {
-    Roster.new()
-  }
-
+  var (recipients, as_read) = load_states(states, :changing_or_starting)
   changes = recipients.record(mail.readings, window)
 
   // The report goes first. Once a change is saved, no later run would mention it.
@@ -231,7 +223,7 @@ fn update(states: cli.File, mailboxes: [cli.File], window: Window) -> u8 {
 }
 
 fn list(states: cli.File) -> u8 {
-  recipients = read_states(states)
+  (recipients, _) = load_states(states, :reading)
   report.print_list(recipients) catch e { fail list_lost(e) }
   0
 }
@@ -249,7 +241,7 @@ fn due(states: cli.File, file: cli.FileOrDash, settings: DueSettings) -> u8 {
 
   // The states are read last, since the subscribers may be slow to come down a pipe.
   everyone = read_subscribers(file)
-  recipients = read_states(states)
+  (recipients, _) = load_states(states, :reading)
   plan = mailing.plan(everyone, recipients, settings.at else Clock.now(), settings.window)
   (if settings.held { report.print_held(plan.held) } else { report.print_due(plan.due) }) catch e {
     fail list_lost(e)
@@ -268,8 +260,7 @@ fn explain(address: Str, obstacle: Obstacle) -> Text {
 fn release(states: cli.File, names: [Text], asked_time: Moment?) -> u8 {
   claim if succeeds { save_states returned _ }
 
-  as_read = snapshot_states(states)
-  var recipients = decode_snapshot(states, as_read)
+  var (recipients, as_read) = load_states(states, :changing)
 
   // The clock is read after the states, so that it's not behind a release that has just been saved.
   now = Clock.now()
@@ -297,8 +288,7 @@ fn prune(states: cli.File, file: cli.FileOrDash) -> u8 {
     fail Failure.refused("{name_of(file)} has no subscribers, so nobody was forgotten")
   }
 
-  as_read = snapshot_states(states)
-  var recipients = decode_snapshot(states, as_read)
+  var (recipients, as_read) = load_states(states, :changing)
   forgotten = recipients.prune(Set.of(everyone.map(subscriber => subscriber.address)))
   report.print_forgotten(forgotten) catch e { fail report_lost(e) }
   save_states(states, as_read, recipients)
