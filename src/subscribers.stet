@@ -1,7 +1,7 @@
 // Reads the file of subscribers.
 import unicode
 import ./addresses
-import ./comments { without_comments }
+import ./comments { unclosed_before, without_comments }
 
 // `address` is spelled as in the states. `line` is as it was written, in whatever encoding.
 pub data Subscriber { address: Text, line: List<u8> }
@@ -37,30 +37,8 @@ fn is_only_an_address(spelling: Str) -> Bool {
     and not spelling.chars.any(c => c == '\u{fffd}' or is_stray(c))
 }
 
-// Puts a space in place of each parenthesis that's opened before the last "<" and never closed.
-fn without_unclosed_in_name(line: Str) -> Text? {
-  name_size = try line.find_last('<')
-  var unclosed = List<Size>(), is_escaped = false
-  for at, byte in line.bytes {
-    match byte {
-      _ if is_escaped => is_escaped = false
-      '\\' if not unclosed.is_empty() => is_escaped = true
-      '(' => unclosed.push(at)
-      ')' => _ = unclosed.pop()
-      else => {}
-    }
-  }
-
-  var bytes = copy line.bytes
-  for at in unclosed {
-    if at < name_size { bytes[at] = ' ' }
-  }
-
-  bytes.into_text()
-}
-
-fn address_outside_comments(line: Str) -> Text? {
-  written = without_comments(line)
+// `written` is a line without its comments.
+fn address_in(written: Str) -> Text? {
   if addresses.names_several_addresses(written) { return none }
   spelling = match written.trim().strip_suffix(">") {
     some(named) => (try named.cut_last('<').1).trim()
@@ -71,9 +49,11 @@ fn address_outside_comments(line: Str) -> Text? {
 }
 
 // Reads "ann@example.com" or "Ann Lee <ann@example.com>". An unclosed parenthesis begins a comment
-// if the address comes before it, and is otherwise part of the name.
+// if an address comes before it. Otherwise it's part of the name, which runs to the last "<".
 pub fn address_on(line: Str) -> Text? {
-  address_outside_comments(line) else address_outside_comments(try without_unclosed_in_name(line))
+  if address_in(without_comments(line)) is some(address) { return address }
+  name_size = try line.find_last('<')
+  address_in(without_comments(line, lone: unclosed_before(line, name_size)))
 }
 
 // Also takes an address as `list` prints it, however odd the spelling that its reports gave.

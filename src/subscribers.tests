@@ -164,3 +164,10 @@ test "whatever a name has, the line is its address's, and is an error if that's 
 test "a parenthesis that's left open after an address still begins a comment" {
   expect address_on(each("gus@x (Gus", "<gus@x> (was <ann@x>", "gus@x (Ann <ann@x>")) == "gus@x"
 }
+
+test "quotes don't decide whether a name's parenthesis is closed, but still shield an address's" {
+  expect address_on(`"(gus@x" <gus@x>`) == "gus@x"
+  expect address_on(`Gus :( <"a(b)"@x>`) == `"a(b)"@x`
+  expect address_on(`Gus :( <"a(b"@x>`) == `"a(b"@x`
+  expect address_on(each(`Gus :( <"a)b"@x>`, `Gus :( "(ann@x)" <gus@x>`)) is none
+}
