@@ -1,9 +1,8 @@
 import codec
 import time
 import ./ladder { Outcome }
-import ./verdicts { Verdict }
 
-const now = time.parse("2026-03-10T00:00:00Z") else panic("a bad date")
+pub const now = time.parse("2026-03-10T00:00:00Z") else panic("a bad date")
 
 const postfix_bounce = """
   Date: Mon,  2 Mar 2026 10:00:05 +0100 (CET)
@@ -40,7 +39,7 @@ const postfix_bounce = """
   """
 
 // A line for each finding and each problem.
-fn summary(message: Str) -> Text {
+pub fn summary(message: Str) -> Text {
   report = read(message, now)
   lines = report.findings.map(found => {
     "{found.address} {found.attempt.outcome.name} {found.status} {time.Timestamp.of(found.attempt.at)}"
@@ -187,7 +186,7 @@ test "no server's report says something else when it's cut short" {
 }
 
 // A report whose status part has these paragraphs of fields.
-fn report_of(paragraphs: [Text]) -> Text {
+pub fn report_of(paragraphs: [Text]) -> Text {
   header = "Date: 2 Mar 2026 09:00 GMT\nContent-Type: message/delivery-status\n"
   "{header}\nReporting-MTA: dns; mx\n\n{paragraphs.join("\n\n")}\n"
 }
@@ -544,54 +543,6 @@ test "the Diagnostic-Code matters for no other status" {
 
 test "a repeated 5.0.0 doesn't contradict its own Diagnostic-Code" {
   expect diagnosed("5.0.0\nStatus: 5.0.0", "smtp; 550 5.7.1 Blocked") == "ann@x soft 5.7.1"
-}
-
-// What a recipient's fields come to now, and what they came to in earlier versions.
-table Saying   | fields: Str                            | verdict: Verdict?        | former: Outcome? {
-  unknown_user | "failed\nStatus: 5.1.1"                | :hard                    | :hard
-  timed_out    | "failed\nStatus: 4.4.7"                | :soft                    | :soft
-  blocked      | "failed\nStatus: 5.7.1"                | :soft                    | :hard
-  explained    | "failed\nStatus: 5.0.0\nDiagnostic-Code: smtp; 552 5.2.2" | :soft | :hard
-  delayed      | "delayed"                              | :warning                 | :soft
-  delivered    | "delivered"                            | :delivered               | :delivered
-  now_unclear  | "failed\nStatus: 5.7.1\nStatus: 5.1.1" | none                     | :hard
-  now_clear    | "failed\nStatus: 4.2.2\nStatus: 5.2.2" | :soft                    | none
-}
-
-fn report_saying(entries: [(Int, Saying)]) -> Text {
-  report_of(entries.map(((day, saying)) => {
-    "Final-Recipient: ann@x\nLast-Attempt-Date: {day} Mar 2026 09:00 GMT\nAction: {saying.fields}"
-  }))
-}
-
-// The latest delivery, or else the first of the mildest bounces.
-fn standing(outcomes: [(Int, Outcome?)]) -> Attempt? {
-  for outcome in [Outcome.delivered, Outcome.soft, Outcome.hard] {
-    days = outcomes.filter(entry => entry.1 == outcome).map(entry => entry.0)
-    day = (if outcome == :delivered { days.max() } else { days.first() }) else continue
-    return Attempt { at: now - 24h * (10 - day) + 9h, outcome }
-  }
-
-  none
-}
-
-test "a finding says what earlier versions found, whichever entries stood for the address" {
-  entries = [(2, each(Saying.all)), (3, each(Saying.all)), (1, each(Saying.all))][..each(1..=3)]
-  found = read(report_saying(entries), now).findings.first()
-  attempt = standing(entries.map(((day, saying)) => (day, saying.verdict?.outcome)))
-  if entries.any(entry => entry.1 == :delayed) and attempt?.outcome != :delivered {
-    expect found is none
-  } else {
-    former = standing(entries.map(((day, saying)) => (day, saying.former)))
-    expect found?.attempt == attempt
-    expect found?.before_v5.v1 == attempt.map(today => former else today)
-  }
-}
-
-test "a warning that stands for a soft bounce doesn't change whether its report is listed" {
-  expect summary(report_saying([(2, :timed_out), (20, :delayed)])) == ""
-  expect summary(report_saying([(20, :timed_out), (2, :delayed)])) == "in_the_future"
-  expect summary(report_saying([(2, :blocked), (20, :delayed)])) == "in_the_future"
 }
 
 // What may stand for a space in a Diagnostic-Code.

@@ -14,7 +14,7 @@ pub proof fn keys_tell_reports_apart(one: Event, other: Event) {
 }
 
 // Nobody is held back if their latest report is a delivery, even if a bounce has the same time.
-pub proof fn a_delivery_releases(
+pub proof fn a_delivery_returns_to_active(
   before: History,
   events: [Event],
   window: Window,

@@ -39,7 +39,7 @@ fn verdict_of(action: Str, status: Str) -> Verdict? {
   claim (result?.outcome == :soft)
     == (action == "failed" and (class == '4' or is_about_the_post(status)))
 
-  // Only a success ever releases an address.
+  // Only a success is ever taken for a delivery.
   claim if result?.outcome == :delivered {
     action is "delivered" | "relayed" | "expanded" and class is none | some('2')
   }

@@ -4,7 +4,7 @@ import server/scenarios {
   start_command, write_file,
 }
 import ../main { with_states }
-import ./mail { Files, readers, report_on }
+import ./mail { Files, report_on }
 
 const remaining = "# readers\nzoe@x\nEve Evans <EVE@X>\n\n  bob@x\r\n"
 

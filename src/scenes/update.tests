@@ -87,7 +87,7 @@ test "a window that's set includes its end, and not a second more" with scenario
   })
 }
 
-test "a delivery releases an address whose bounce was reported in xtext" with scenarios {
+test "a delivery resets an address whose bounce was reported in xtext" with scenarios {
   bounce = mail("a1", 1, "ann+news@x\nOriginal-Recipient: rfc822; ann+2Bnews@x", "5.1.1")
   with_tool(() => {
     write_file("plus", bounce + mail("a2", 2, "ann+news@x", "2.0.0"))
