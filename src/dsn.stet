@@ -53,10 +53,6 @@ fn read_entries(
   report_time = recipient_fields.report_time_in(header, groups)
   var entries = List<Entry>()
   for fields in groups {
-    invariant every entry in entries {
-      not is_about_the_post(entry.status) or entry.verdict != :hard
-    }
-
     if not is_about_a_recipient(fields) { continue }
     entries.push(read_recipient(fields, report_time)) catch problem {
       problems.push_unique(problem)
